@@ -1,0 +1,19 @@
+# Notes
+
+## Open questions about the spec
+- **Is a total wrong when a count under it is?** The spec says that every count is true except for
+  the planted errors, so here an error changes only the counts that the key lists, and the totals
+  above them stay true. A tool can therefore catch one by adding up the summary, as well as by
+  counting the map.
+- **Where does the grid of dies sit?** The spec gives no offset, notch, flat or scribe width. One
+  die is centered on the wafer, the wafer is a full circle, and the die size is the grid's pitch.
+
+## Rules that must always hold
+1. A die is on the map exactly when its farthest corner is within the usable radius. A die that's
+   partly inside is never counted as whole.
+2. Every die has exactly one bin.
+3. Every count in the summary equals the count on its map, unless it's a planted error.
+4. Every planted error is in the key with its true value, and the key lists no count that's right.
+5. The same options and seed produce the same bytes.
+
+## Other rules
