@@ -17,3 +17,5 @@
 5. The same options and seed produce the same bytes.
 
 ## Other rules
+- Lengths are whole micrometers, up to a kilometer, so that corners are judged exactly. A finer or
+  longer one is refused, and never rounded.
