@@ -19,3 +19,4 @@
 ## Other rules
 - Lengths are whole micrometers, up to a kilometer, so that corners are judged exactly. A finer or
   longer one is refused, and never rounded.
+- A wafer with no whole die is refused.

@@ -37,6 +37,11 @@ pub data Geometry { diameter: Length, die: DieSize, edge_exclusion: Margin }
 // In half micrometers.
 pub fn Geometry.usable_radius(self) -> Int { @diameter.units - 2 * @edge_exclusion.units }
 
+// In half micrometers from the wafer's center.
+pub fn Geometry.center_of(self, site: Site) -> (Int, Int) {
+  (2 * Int(site.column) * @die.width.units, 2 * Int(site.row) * @die.height.units)
+}
+
 // Whether a point, in half micrometers from the center, is within the usable radius.
 pub spec fn Geometry.is_usable(self, x: Int, y: Int) -> Bool {
   radius = @diameter.units - 2 * @edge_exclusion.units

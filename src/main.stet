@@ -1,27 +1,56 @@
-// The command: reads the options, and says how many whole dies fit.
+// The command: reads the options, and prints a wafer's map.
 import cli
-import ./geometry { DieSize, Geometry, Length, Margin }
+import io
+import ./geometry { DieSize, Geometry, Length, Margin, Site }
+import ./map_text
+import ./maps { Process }
+import ./recipes { Percent, Preset, Recipe }
+
+const tool: Literal = "wafer-map-forge"
 
 // Makes synthetic wafer maps.
 data Options {
   diameter: Length = 300,  // the wafer's diameter
   // a die's width and height, with its scribe lines
-  die: DieSize = DieSize { width: 8, height: 6 },
+  die: DieSize = DieSize { width: 6, height: 5 },
   edge_exclusion: Margin = 3,  // the width of the unusable rim
+  seed: u64 = 1,               // the same options and seed give the same bytes
+  preset: Preset = :typical,   // the defect recipe, which the next options adjust
+  base_yield: Percent?,        // the yield before drift and edge loss
+  drift: Percent?,             // the most that the yield drifts either way
+  edge_loss: Percent?,         // the yield that's lost at the usable radius
 } where edge_exclusion.units * 2 < diameter.units, "--edge-exclusion leaves nothing of the wafer"
 
 Options is cli.Cli {
   diameter as "--diameter MM"
   die as "--die MMxMM"
   edge_exclusion as "--edge-exclusion MM"
+  preset as "--recipe"
+  base_yield as "--yield PERCENT"
+  drift as "--drift POINTS"
+  edge_loss as "--edge-loss POINTS"
 }
 
-fn Options.geometry(self) -> Geometry {
-  Geometry { diameter: @diameter, die: @die, edge_exclusion: @edge_exclusion }
+fn Options.process(self) -> Process {
+  preset = @preset.recipe()
+  Process {
+    geometry: Geometry { diameter: @diameter, die: @die, edge_exclusion: @edge_exclusion },
+    recipe: Recipe {
+      base_yield: @base_yield else preset.base_yield,
+      drift: @drift else preset.drift,
+      edge_loss: @edge_loss else preset.edge_loss,
+    },
+    seed: @seed,
+  }
 }
 
 fn main() -> u8 {
-  options = cli.read<Options>("wafer-map-forge") catch e { return cli.report(e) }
-  Console.print(options.geometry().sites().size.with_noun("whole die", "whole dies"))
+  options = cli.read<Options>(tool) catch e { return cli.report(e) }
+  process = options.process()
+  if not process.geometry.is_whole(Site { column: 0, row: 0 }) {
+    return cli.report(cli.invalid(tool, "no whole die fits within the usable radius"))
+  }
+
+  io.write_stdout(map_text.render(process, process.probe(1)))
   0
 }

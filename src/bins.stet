@@ -1,0 +1,10 @@
+// The results that probing can give a die.
+
+// Each number is one digit, so that a die takes one character of a text map.
+pub table Bin | number: Int {
+  pass        | 1
+  open        | 2
+  short       | 3
+  leakage     | 4
+  speed       | 5
+}

@@ -1,0 +1,34 @@
+// Writes a wafer map as text: a header of `name: value` lines, and then a character for each site.
+import ./bins { Bin }
+import ./geometry { short_text }
+import ./maps { Process, WaferMap }
+
+pub fn render(process: Process, map: WaferMap) -> Text {
+  geometry = process.geometry
+  recipe = process.recipe
+  center_column = Int(geometry.last_column())
+  center_row = Int(geometry.last_row())
+  var rows = List.filled(2 * center_row + 1, List.filled(2 * center_column + 1, u8('.')))
+  for die in map.dies {
+    rows[center_row + die.site.row][center_column + die.site.column] = u8('0' + die.bin.number)
+  }
+
+  var text = """
+    wafer: {map.number}
+    diameter_mm: {short_text(geometry.diameter)}
+    die_mm: {geometry.die}
+    edge_exclusion_mm: {short_text(geometry.edge_exclusion)}
+    recipe: yield={recipe.base_yield} drift={recipe.drift} edge-loss={recipe.edge_loss}
+    seed: {process.seed}
+    bins: {Bin.all.map(bin => "{bin.number}={bin.name}").join(" ")}
+    columns: {rows[0].size}
+    rows: {rows.size}
+    map:
+
+    """
+  for row in rows {
+    text.add("{row.utf8() else panic("a row is dots and digits")}\n")
+  }
+
+  text
+}

@@ -1,0 +1,61 @@
+// Probes a wafer: gives each whole die one bin.
+import random
+import ./bins { Bin }
+import ./geometry { Geometry, Site }
+import ./gradient { Gradient, Point }
+import ./recipes { Recipe }
+
+// All that decides a lot's maps.
+pub data Process { geometry: Geometry, recipe: Recipe, seed: u64 }
+
+pub type WaferNumber = Int where 1 <= it <= 1 << 32
+
+pub data Die { site: Site, bin: Bin }
+
+pub data WaferMap { number: WaferNumber, dies: List<Die> }
+
+// Each use of the seed has its own stream, so that changing one option leaves the rest alone.
+type Stream = gradient | dies(WaferNumber)
+
+fn Process.rng(self, stream: Stream) -> random.Rng {
+  random.stream(@seed, match stream {
+    :gradient => 0
+    :dies(number) => 2 * number
+  })
+}
+
+fn center_of(geometry: Geometry, site: Site) -> Point {
+  radius = F64(geometry.usable_radius())
+  (x, y) = geometry.center_of(site)
+  Point { x: F64(x) / radius, y: F64(y) / radius }
+}
+
+// Whether these are all of the whole dies and no others, with each one there once.
+pub spec fn Process.is_covered_by(self, dies: [Die]) -> Bool {
+  (every die in dies { @geometry.has_all_corners_inside(die.site) })
+    and (every site: Site {
+      if @geometry.has_all_corners_inside(site) {
+        any die in dies { die.site == site }
+      }
+    })
+    and (every i in 0..dies.size {
+      every j in 0..i { dies[j].site.is_before(dies[i].site) }
+    })
+}
+
+pub fn Process.probe(self, number: WaferNumber) -> WaferMap {
+  claim result.number == number
+  claim @is_covered_by(result.dies)
+
+  var lot_rng = @rng(:gradient), rng = @rng(:dies(number))
+  gradient = Gradient.new(@recipe, number, edit lot_rng)
+  sites = @geometry.sites()
+  var dies = List<Die>()
+  for at, site in sites {
+    invariant dies.size == at and every i in 0..at { dies[i].site == sites[i] }
+
+    dies.push(Die { site, bin: gradient.draw_bin(center_of(@geometry, site), edit rng) })
+  }
+
+  WaferMap { number, dies }
+}
