@@ -20,3 +20,6 @@
 - Lengths are whole micrometers, up to a kilometer, so that corners are judged exactly. A finer or
   longer one is refused, and never rounded.
 - A wafer with no whole die is refused.
+- A crack is an unbroken trail of at least one die. It stops at the wafer's edge, and cracks may
+  cross.
+- Raising the yield fails no die that passed, and adding a crack changes only the dies on it.

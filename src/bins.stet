@@ -7,4 +7,5 @@ pub table Bin | number: Int {
   short       | 3
   leakage     | 4
   speed       | 5
+  crack       | 6
 }

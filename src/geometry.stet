@@ -42,6 +42,9 @@ pub fn Geometry.center_of(self, site: Site) -> (Int, Int) {
   (2 * Int(site.column) * @die.width.units, 2 * Int(site.row) * @die.height.units)
 }
 
+// Converts from half micrometers to usable radii, for patterns that scale with the wafer.
+pub fn Geometry.in_radii(self, length: Int) -> F64 { F64(length) / F64(@usable_radius()) }
+
 // Whether a point, in half micrometers from the center, is within the usable radius.
 pub spec fn Geometry.is_usable(self, x: Int, y: Int) -> Bool {
   radius = @diameter.units - 2 * @edge_exclusion.units

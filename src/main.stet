@@ -19,6 +19,7 @@ data Options {
   base_yield: Percent?,        // the yield before drift and edge loss
   drift: Percent?,             // the most that the yield drifts either way
   edge_loss: Percent?,         // the yield that's lost at the usable radius
+  cracks: Size?,               // how many crack trails each wafer has
 } where edge_exclusion.units * 2 < diameter.units, "--edge-exclusion leaves nothing of the wafer"
 
 Options is cli.Cli {
@@ -39,6 +40,7 @@ fn Options.process(self) -> Process {
       base_yield: @base_yield else preset.base_yield,
       drift: @drift else preset.drift,
       edge_loss: @edge_loss else preset.edge_loss,
+      cracks: @cracks else preset.cracks,
     },
     seed: @seed,
   }

@@ -13,9 +13,9 @@ test "a small wafer's text map" with scenarios {
     diameter_mm: 50
     die_mm: 6.5x8
     edge_exclusion_mm: 1
-    recipe: yield=100 drift=0 edge-loss=0
+    recipe: yield=100 drift=0 edge-loss=0 cracks=0
     seed: 7
-    bins: 1=pass 2=open 3=short 4=leakage 5=speed
+    bins: 1=pass 2=open 3=short 4=leakage 5=speed 6=crack
     columns: 7
     rows: 5
     map:

@@ -5,7 +5,6 @@ import ./maps { Process, WaferMap }
 
 pub fn render(process: Process, map: WaferMap) -> Text {
   geometry = process.geometry
-  recipe = process.recipe
   center_column = Int(geometry.last_column())
   center_row = Int(geometry.last_row())
   var rows = List.filled(2 * center_row + 1, List.filled(2 * center_column + 1, u8('.')))
@@ -18,7 +17,7 @@ pub fn render(process: Process, map: WaferMap) -> Text {
     diameter_mm: {short_text(geometry.diameter)}
     die_mm: {geometry.die}
     edge_exclusion_mm: {short_text(geometry.edge_exclusion)}
-    recipe: yield={recipe.base_yield} drift={recipe.drift} edge-loss={recipe.edge_loss}
+    recipe: {process.recipe}
     seed: {process.seed}
     bins: {Bin.all.map(bin => "{bin.number}={bin.name}").join(" ")}
     columns: {rows[0].size}

@@ -1,6 +1,7 @@
 // Probes a wafer: gives each whole die one bin.
 import random
 import ./bins { Bin }
+import ./cracks
 import ./geometry { Geometry, Site }
 import ./gradient { Gradient, Point }
 import ./recipes { Recipe }
@@ -15,19 +16,29 @@ pub data Die { site: Site, bin: Bin }
 pub data WaferMap { number: WaferNumber, dies: List<Die> }
 
 // Each use of the seed has its own stream, so that changing one option leaves the rest alone.
-type Stream = gradient | dies(WaferNumber)
+type Stream = gradient | dies(WaferNumber) | cracks(WaferNumber)
 
 fn Process.rng(self, stream: Stream) -> random.Rng {
   random.stream(@seed, match stream {
     :gradient => 0
     :dies(number) => 2 * number
+    :cracks(number) => 2 * number + 1
   })
 }
 
 fn center_of(geometry: Geometry, site: Site) -> Point {
-  radius = F64(geometry.usable_radius())
   (x, y) = geometry.center_of(site)
-  Point { x: F64(x) / radius, y: F64(y) / radius }
+  Point { x: geometry.in_radii(x), y: geometry.in_radii(y) }
+}
+
+fn Process.cracked_sites(self, number: WaferNumber, sites: [Site]) -> Set<Site> {
+  var rng = @rng(:cracks(number)), cracked = Set<Site>()
+  for _ in 0..@recipe.cracks {
+    origin = rng.choice(sites) else break
+    cracked.add_all(cracks.trace(@geometry, origin, edit rng))
+  }
+
+  cracked
 }
 
 // Whether these are all of the whole dies and no others, with each one there once.
@@ -50,11 +61,14 @@ pub fn Process.probe(self, number: WaferNumber) -> WaferMap {
   var lot_rng = @rng(:gradient), rng = @rng(:dies(number))
   gradient = Gradient.new(@recipe, number, edit lot_rng)
   sites = @geometry.sites()
+  cracked = @cracked_sites(number, sites)
   var dies = List<Die>()
   for at, site in sites {
     invariant dies.size == at and every i in 0..at { dies[i].site == sites[i] }
 
-    dies.push(Die { site, bin: gradient.draw_bin(center_of(@geometry, site), edit rng) })
+    // A cracked die is drawn too, so that a crack leaves the other dies as they were.
+    drawn = gradient.draw_bin(center_of(@geometry, site), edit rng)
+    dies.push(Die { site, bin: if cracked.has(site) { :crack } else { drawn } })
   }
 
   WaferMap { number, dies }

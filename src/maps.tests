@@ -23,3 +23,11 @@ test "raising the yield fails no die that passed" (seed: u64) {
   high = process_of(Recipe { ..Preset.ramp.recipe(), base_yield: 80.0 }, seed).probe(1)
   for i, die in high.dies { expect die.bin is :pass or die == low.dies[i] }
 }
+
+test "a crack fails some dies, and leaves the others as they were" (seed: u64) {
+  uncracked = process_of(Recipe { ..Preset.ramp.recipe(), cracks: 0 }, seed).probe(1)
+  cracked = process_of(Recipe { ..Preset.ramp.recipe(), cracks: 1 }, seed).probe(1)
+  expect uncracked.dies.all(die => die.bin is not :crack)
+  expect cracked.dies.any(die => die.bin is :crack)
+  for i, die in cracked.dies { expect die.bin is :crack or die == uncracked.dies[i] }
+}

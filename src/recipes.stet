@@ -3,17 +3,25 @@
 pub type Percent = F64 where 0.0 <= it <= 100.0
 
 // A die's chance of passing is `base_yield`, moved up or down by at most `drift` points across the
-// wafer, less `edge_loss` points at the usable radius.
-pub data Recipe { base_yield: Percent, drift: Percent, edge_loss: Percent }
+// wafer, less `edge_loss` points at the usable radius. Each wafer also gets `cracks` trails, on
+// which every die fails.
+pub data Recipe { base_yield: Percent, drift: Percent, edge_loss: Percent, cracks: Size }
 
-pub table Preset | base_yield: Percent | drift: Percent | edge_loss: Percent {
-  perfect        | 100.0               | 0.0            | 0.0
-  mature         | 97.0                | 3.0            | 6.0
-  typical        | 89.0                | 14.0           | 18.0
-  ramp           | 66.0                | 40.0           | 20.0
-  ring           | 96.0                | 4.0            | 85.0
+pub Recipe is Shown {
+  fn text(self) -> Text {
+    "yield={@base_yield} drift={@drift} edge-loss={@edge_loss} cracks={@cracks}"
+  }
+}
+
+pub table Preset | base_yield: Percent | drift: Percent | edge_loss: Percent | cracks: Size {
+  perfect        | 100.0               | 0.0            | 0.0                | 0
+  mature         | 97.0                | 3.0            | 6.0                | 0
+  typical        | 89.0                | 14.0           | 18.0               | 1
+  ramp           | 66.0                | 40.0           | 20.0               | 1
+  ring           | 96.0                | 4.0            | 85.0               | 0
+  scratched      | 96.0                | 5.0            | 8.0                | 4
 }
 
 pub fn Preset.recipe(self) -> Recipe {
-  Recipe { base_yield: @base_yield, drift: @drift, edge_loss: @edge_loss }
+  Recipe { base_yield: @base_yield, drift: @drift, edge_loss: @edge_loss, cracks: @cracks }
 }
