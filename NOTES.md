@@ -23,3 +23,4 @@
 - A crack is an unbroken trail of at least one die. It stops at the wafer's edge, and cracks may
   cross.
 - Raising the yield fails no die that passed, and adding a crack changes only the dies on it.
+- A wafer's map doesn't depend on how many wafers its lot has.

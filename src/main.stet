@@ -1,16 +1,19 @@
-// The command: reads the options, and prints a wafer's map.
+// The command: reads the options, and saves a lot of wafers.
 import cli
 import io
 import ./geometry { DieSize, Geometry, Length, Margin, Site }
-import ./map_text
-import ./maps { Process }
+import ./lots
+import ./maps { Process, WaferNumber }
+import ./output
 import ./recipes { Percent, Preset, Recipe }
 
 const tool: Literal = "wafer-map-forge"
 
 // Makes synthetic wafer maps.
 data Options {
-  diameter: Length = 300,  // the wafer's diameter
+  out: cli.File,            // the folder to make, which has to be new or empty
+  wafers: WaferNumber = 1,  // how many wafers the lot has
+  diameter: Length = 300,   // the wafer's diameter
   // a die's width and height, with its scribe lines
   die: DieSize = DieSize { width: 6, height: 5 },
   edge_exclusion: Margin = 3,  // the width of the unusable rim
@@ -23,6 +26,7 @@ data Options {
 } where edge_exclusion.units * 2 < diameter.units, "--edge-exclusion leaves nothing of the wafer"
 
 Options is cli.Cli {
+  out as "-o --out FOLDER"
   diameter as "--diameter MM"
   die as "--die MMxMM"
   edge_exclusion as "--edge-exclusion MM"
@@ -53,6 +57,14 @@ fn main() -> u8 {
     return cli.report(cli.invalid(tool, "no whole die fits within the usable radius"))
   }
 
-  io.write_stdout(map_text.render(process, process.probe(1)))
+  lot = lots.forge(process, options.wafers)
+  output.save(lot, options.out.path()) catch e {
+    hint: Literal = if e.code == "exists" { ", and --out has to be new or empty" } else { "" }
+    return io.report(1, "{tool}: can't save the lot: {e}{hint}")
+  }
+
+  wafers = lot.maps.size.with_noun("wafer", "wafers")
+  dies = lot.maps[0].dies.size.with_noun("die", "dies")
+  Console.print("Saved {wafers} of {dies}.")
   0
 }
