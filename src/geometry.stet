@@ -80,6 +80,24 @@ pub proof fn whole_dies_are_usable_throughout(geometry: Geometry, site: Site, x:
   claim geometry.is_usable(x, y)
 }
 
+// Rings around the wafer's center, each a third of the usable radius wide.
+pub type Zone = center | middle | edge
+
+// Goes by the die's center. One that's exactly between two zones is in the outer one.
+pub fn Geometry.zone_of(self, site: Site) -> Zone {
+  require @is_whole(site)
+
+  (x, y) = @center_of(site)
+  radius = @usable_radius()
+  if 9 * (x * x + y * y) < radius * radius {
+    :center
+  } else if 9 * (x * x + y * y) < 4 * radius * radius {
+    :middle
+  } else {
+    :edge
+  }
+}
+
 // No whole die is more columns than this from the center.
 pub fn Geometry.last_column(self) -> i32 { last_index(@usable_radius(), @die.width) }
 

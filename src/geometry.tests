@@ -57,3 +57,10 @@ test "the sites are those whose four corners pass a plain test in floats" (
   )
   expect geometry.sites() == expected
 }
+
+test "a die on the line between two zones is in the outer one" {
+  zones =
+    [0, 1, 2, 3, 4, 5].map(row => wafer(66, 1, 5, 3).zone_of(Site { column: 0, row: i32(-row) }))
+  expect zones == [:center, :center, :middle, :middle, :edge, :edge]
+  expect wafer(1_000_000, 0.001, 0.001, 0).zone_of(Site { column: 499_999_999, row: 0 }) == :edge
+}

@@ -2,6 +2,7 @@
 import server/scenarios {
   CommandResult, check_all_or_nothing, check_concurrent, read_file, run_command, write_file,
 }
+import ./audit
 
 fn with_tool(scene: fn()) { scenarios.run(main, autostart: false, scene) }
 
@@ -82,4 +83,21 @@ test "two runs into one folder don't mix their lots" with scenarios {
       "--out lot --die 50x50 --wafers 1 --seed 2",
     )
   )
+}
+
+type DieSide = Int where 5 <= it <= 50
+type Few = Int where 1 <= it <= 3
+
+data Order { width: DieSide, height: DieSide, margin: Few, wafers: Few, preset: Preset, seed: u64 }
+
+fn Order.options(self) -> Text {
+  "--diameter 100 --die {@width}x{@height}.25 --edge-exclusion {@margin}.5 --wafers {@wafers}"
+    + " --recipe {@preset.name} --seed {@seed}"
+}
+
+test "the summary is what you get by counting the saved maps" (order: Order) with scenarios {
+  with_tool(() => {
+    expect forge(order.options()).exit_code == 0
+    expect audit.saved("summary.csv") == audit.recount(order.wafers)
+  })
 }

@@ -2,7 +2,7 @@
 import random
 import ./bins { Bin }
 import ./cracks
-import ./geometry { Geometry, Site }
+import ./geometry { Geometry, Site, Zone }
 import ./gradient { Gradient, Point }
 import ./recipes { Recipe }
 
@@ -11,7 +11,7 @@ pub data Process { geometry: Geometry, recipe: Recipe, seed: u64 }
 
 pub type WaferNumber = Int where 1 <= it <= 1 << 32
 
-pub data Die { site: Site, bin: Bin }
+pub data Die { site: Site, zone: Zone, bin: Bin }
 
 pub data WaferMap { number: WaferNumber, dies: List<Die> }
 
@@ -68,7 +68,8 @@ pub fn Process.probe(self, number: WaferNumber) -> WaferMap {
 
     // A cracked die is drawn too, so that a crack leaves the other dies as they were.
     drawn = gradient.draw_bin(center_of(@geometry, site), edit rng)
-    dies.push(Die { site, bin: if cracked.has(site) { :crack } else { drawn } })
+    bin: Bin = if cracked.has(site) { :crack } else { drawn }
+    dies.push(Die { site, zone: @geometry.zone_of(site), bin })
   }
 
   WaferMap { number, dies }

@@ -1,0 +1,78 @@
+// Reads a saved lot as another team's tool would. It's written from README.md, and calls none of
+// the program's code.
+import server/scenarios { read_file }
+
+const bin_names = ["pass", "open", "short", "leakage", "speed", "crack"]
+
+// Lengths are in micrometers, and x and y are those of the die's center.
+data MappedDie { x: Int, y: Int, radius: Int, bin: Int }
+
+pub fn saved(name: Str) -> Text { read_file("lot/{name}") else panic("{name} is missing") }
+
+fn micrometers(text: Str) -> Int {
+  millimeters = text.to_float() else panic("not a length")
+  (1000.0 * millimeters).round().to_int() else panic("not finite")
+}
+
+fn header(lines: [Str], name: Str) -> Text {
+  line = lines.first_where(each => each.starts_with("{name}: ")) else panic("no {name}")
+  "{line[name.size + 2..]}"
+}
+
+// Also checks that a site has a bin exactly when all four of its corners are usable.
+fn read_map(text: Str) -> List<MappedDie> {
+  lines = text.lines()
+  die_size = header(lines, "die_mm")
+  sides = die_size.split('x').map(side => micrometers(side))
+  radius =
+    micrometers(header(lines, "diameter_mm")) / 2 - micrometers(header(lines, "edge_exclusion_mm"))
+  rows = lines[(lines.find("map:") else panic("no map")) + 1..]
+  expect header(lines, "rows") == "{rows.size}"
+  expect rows.all(row => header(lines, "columns") == "{row.size}")
+
+  var dies = List<MappedDie>()
+  for row in -1..=rows.size {
+    for column in -1..=rows[0].size {
+      x = (column - rows[0].size / 2) * sides[0]
+      y = (row - rows.size / 2) * sides[1]
+      is_whole = [(-1, -1), (-1, 1), (1, -1), (1, 1)].all(((dx, dy)) => {
+        (2 * x + dx * sides[0]).pow(2) + (2 * y + dy * sides[1]).pow(2) <= (2 * radius).pow(2)
+      })
+
+      mark = rows.get(row)?.get(column) else '.'
+      expect if is_whole { mark is '1'..='6' } else { mark == '.' }
+      if is_whole { dies.push(MappedDie { x, y, radius, bin: Int(mark - '0') }) }
+    }
+  }
+
+  dies
+}
+
+fn MappedDie.zone(self) -> Text {
+  thirds = (9 * (@x * @x + @y * @y)).isqrt() / @radius
+  ["center", "middle", "edge"][thirds]
+}
+
+fn summary_rows(wafer: Str, dies: [MappedDie]) -> Text {
+  var rows = ""
+  for zone in ["center", "middle", "edge", "all"] {
+    for i, name in bin_names {
+      count = dies.count(die => die.bin == i + 1 and (zone == "all" or die.zone() == zone))
+      rows.add("{wafer},{zone},{i + 1},{name},{count}\n")
+    }
+  }
+
+  rows
+}
+
+// The summary that a tester with no faults would write for the saved maps.
+pub fn recount(wafer_count: Int) -> Text {
+  var summary = "wafer,zone,bin,bin_name,count\n", lot = List<MappedDie>()
+  for number in 1..=wafer_count {
+    dies = read_map(saved("wafer-{number.zero_pad(2)}.txt"))
+    summary.add(summary_rows("{number}", dies))
+    lot.extend(dies)
+  }
+
+  summary + summary_rows("all", lot)
+}

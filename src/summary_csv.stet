@@ -1,0 +1,21 @@
+// Writes the tester summary as CSV.
+import csv
+import ./counts { Count, Place }
+
+const place_columns: List<Text> = ["wafer", "zone", "bin", "bin_name"]
+
+fn place_cells(place: Place) -> List<Text> {
+  [
+    if place.wafer is some(number) { "{number}" } else { "all" },
+    if place.zone is some(zone) { "{zone.name}" } else { "all" },
+    "{place.bin.number}",
+    "{place.bin.name}",
+  ]
+}
+
+pub fn summary(counts: [Count]) -> Text {
+  var out = csv.Writer.for_programs(',', line_ending: :lf)
+  out.write_row(place_columns + ["count"])
+  for count in counts { out.write_row(place_cells(count.place) + ["{count.dies}"]) }
+  out.take_text()
+}
