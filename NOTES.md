@@ -24,3 +24,7 @@
   cross.
 - Raising the yield fails no die that passed, and adding a crack changes only the dies on it.
 - A wafer's map doesn't depend on how many wafers its lot has.
+- A planted error always changes its count, never makes it negative, and never shares a count with
+  another. If they can't all be placed, the run fails, and none is skipped.
+- Requests that compete for the same counts get 100 random arrangements. So a very tight set of
+  them may be refused although some arrangement would fit.

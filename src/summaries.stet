@@ -1,0 +1,62 @@
+// A tester summary and its answer key. Both are read from the same lines, and only `misreport` can
+// make a count wrong, so the two can't disagree.
+import ./counts { Count, Place }
+import ./mistakes { Kind }
+
+// A mistake that takes two bins has the same `number` on both of its lines.
+pub data Planted { number: Int, kind: Kind, reported: Int }
+
+pub data KeyEntry { place: Place, true_count: Int, error: Planted }
+
+pub spec fn KeyEntry.truth(self) -> Count { Count { place: @place, dies: @true_count } }
+pub spec fn KeyEntry.reported(self) -> Count { Count { place: @place, dies: @error.reported } }
+pub spec fn KeyEntry.is_error(self) -> Bool { @error.reported != @true_count }
+
+pub spec fn is_listed(reported: Count, key: [KeyEntry]) -> Bool {
+  any entry in key { entry.reported() == reported }
+}
+
+pub type Summary { pub readonly truth: List<Count>, pub readonly errors: List<Planted?> }
+  claim @errors.size == @truth.size
+  claim every i, count in @truth {
+    if @errors[i] is some(error) { error.reported != count.dies and error.reported >= 0 }
+  }
+
+pub fn Summary.new(take truth: List<Count>) -> Summary {
+  claim result.truth == truth
+
+  Summary { errors: List<Planted?>.filled(truth.size, none), truth }
+}
+
+pub fn Summary.misreport(edit self, line: Int, error: Planted) {
+  require 0 <= line < @truth.size, @errors[line] is none
+  require error.reported != @truth[line].dies, error.reported >= 0
+  claim @truth == old @truth
+
+  @errors[line] = error
+}
+
+// The counts as the tester reports them.
+pub fn Summary.reported(self) -> List<Count> {
+  List.filled_by(@truth.size, i => Count {
+    place: @truth[i].place,
+    dies: @errors[i]?.reported else @truth[i].dies,
+  })
+}
+
+// In the summary's order.
+pub fn Summary.key(self) -> List<KeyEntry> {
+  claim every count in @reported() { @truth.has(count) or is_listed(count, result) }
+  claim every entry in result {
+    @truth.has(entry.truth()) and @reported().has(entry.reported()) and entry.is_error()
+  }
+
+  var key = List<KeyEntry>()
+  for i, count in @truth {
+    if @errors[i] is some(error) {
+      key.push(KeyEntry { place: count.place, true_count: count.dies, error })
+    }
+  }
+
+  key
+}
