@@ -28,3 +28,4 @@
   another. If they can't all be placed, the run fails, and none is skipped.
 - Requests that compete for the same counts get 100 random arrangements. So a very tight set of
   them may be refused although some arrangement would fit.
+- Planting errors changes no map.

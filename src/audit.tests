@@ -76,3 +76,23 @@ pub fn recount(wafer_count: Int) -> Text {
 
   summary + summary_rows("all", lot)
 }
+
+pub const key_header = "wafer,zone,bin,bin_name,reported_count,true_count,error,kind"
+
+// Returns each count in the summary that isn't its map's, as the key's first six columns.
+pub fn wrong_counts(wafer_count: Int) -> List<Text> {
+  reported = saved("summary.csv")
+  recounted = recount(wafer_count)
+  reported_lines = reported.lines()
+  true_lines = recounted.lines()
+  expect reported_lines.size == true_lines.size
+
+  var found = List<Text>()
+  for i, line in reported_lines {
+    (place, true_count) = true_lines[i].cut_last(',')
+    expect line.cut_last(',').0 == place
+    if line != true_lines[i] { found.push("{line},{true_count else panic("no count")}") }
+  }
+
+  found
+}

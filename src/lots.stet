@@ -1,14 +1,39 @@
 // Makes all that's known about a lot of wafers.
-import ./counts { Count }
+import ./counts { Count, is_on_maps }
 import ./maps { Process, WaferMap, WaferNumber }
+import ./planting { Request }
+import ./summaries { KeyEntry, is_listed }
 
-pub data Lot { process: Process, maps: List<WaferMap>, summary: List<Count> }
+pub data Lot { process: Process, maps: List<WaferMap>, summary: List<Count>, key: List<KeyEntry> }
 
-pub fn forge(process: Process, wafer_count: WaferNumber) -> Lot {
-  claim result.maps.size == wafer_count
-  claim every i, map in result.maps { map.number == i + 1 and process.is_covered_by(map.dies) }
-  claim every count in result.summary { counts.is_on_maps(result.maps, count.place, count.dies) }
+pub fn forge(process: Process, wafer_count: WaferNumber, requests: [Request]) -> Lot {
+  // Each map has each whole die once, and nothing else.
+  claim if succeeds {
+    result.process == process and result.maps.size == wafer_count
+  }
+
+  claim if succeeds {
+    every i, map in result.maps { map.number == i + 1 and process.is_covered_by(map.dies) }
+  }
+
+  // A tool that finds a wrong count is never told that it's a false alarm.
+  claim if succeeds {
+    every count in result.summary {
+      is_on_maps(result.maps, count.place, count.dies) or is_listed(count, result.key)
+    }
+  }
+
+  // No tool is blamed for missing an error that isn't there, and the key's true values are true.
+  claim if succeeds {
+    every entry in result.key {
+      entry.is_error()
+        and result.summary.has(entry.reported())
+        and is_on_maps(result.maps, entry.place, entry.true_count)
+    }
+  }
 
   wafers = List.filled_by(wafer_count, i => process.probe(i + 1))
-  Lot { process, maps: wafers, summary: counts.count_all(wafers) }
+  var rng = process.rng(:planting)
+  summary = planting.plant(counts.count_all(wafers), requests, edit rng)
+  Lot { process, maps: wafers, summary: summary.reported(), key: summary.key() }
 }

@@ -2,14 +2,19 @@
 import cli
 import io
 import ./geometry { DieSize, Geometry, Length, Margin, Site }
-import ./lots
+import ./lots { Lot }
 import ./maps { Process, WaferNumber }
 import ./output
+import ./planting { NoRoom, Request }
 import ./recipes { Percent, Preset, Recipe }
+import ./requests
 
 const tool: Literal = "wafer-map-forge"
 
-// Makes synthetic wafer maps.
+// Makes synthetic wafer maps, a tester summary with planted count errors, and an answer key.
+//
+// An ERROR is KIND[,wafer=N|all][,zone=center|middle|edge|all][,bin=N][,times=N], where KIND is
+// off-by-one, transposed, dropped, doubled, misbinned or swapped.
 data Options {
   out: cli.File,            // the folder to make, which has to be new or empty
   wafers: WaferNumber = 1,  // how many wafers the lot has
@@ -23,6 +28,7 @@ data Options {
   drift: Percent?,             // the most that the yield drifts either way
   edge_loss: Percent?,         // the yield that's lost at the usable radius
   cracks: Size?,               // how many crack trails each wafer has
+  plant: List<Text>,           // an error to plant in the summary
 } where edge_exclusion.units * 2 < diameter.units, "--edge-exclusion leaves nothing of the wafer"
 
 Options is cli.Cli {
@@ -34,6 +40,7 @@ Options is cli.Cli {
   base_yield as "--yield PERCENT"
   drift as "--drift POINTS"
   edge_loss as "--edge-loss POINTS"
+  plant as "--plant ERROR"
 }
 
 fn Options.process(self) -> Process {
@@ -50,14 +57,26 @@ fn Options.process(self) -> Process {
   }
 }
 
-fn main() -> u8 {
-  options = cli.read<Options>(tool) catch e { return cli.report(e) }
-  process = options.process()
+fn Options.requests(self) -> List<Request> {
+  @plant.map(text => requests.parse(text, @wafers) catch problem {
+    fail cli.invalid(tool, "--plant {text}: {problem.message}")
+  })
+}
+
+fn Options.forge(self) -> Lot {
+  process = @process()
   if not process.geometry.is_whole(Site { column: 0, row: 0 }) {
-    return cli.report(cli.invalid(tool, "no whole die fits within the usable radius"))
+    fail cli.invalid(tool, "no whole die fits within the usable radius")
   }
 
-  lot = lots.forge(process, options.wafers)
+  lots.forge(process, @wafers, @requests()) catch NoRoom(e) {
+    fail cli.invalid(tool, "--plant {@plant[e.request]}: too few counts can take this error")
+  }
+}
+
+fn main() -> u8 {
+  options = cli.read<Options>(tool) catch e { return cli.report(e) }
+  lot = options.forge() catch e { return cli.report(e) }
   output.save(lot, options.out.path()) catch e {
     hint: Literal = if e.code == "exists" { ", and --out has to be new or empty" } else { "" }
     return io.report(1, "{tool}: can't save the lot: {e}{hint}")
@@ -65,6 +84,7 @@ fn main() -> u8 {
 
   wafers = lot.maps.size.with_noun("wafer", "wafers")
   dies = lot.maps[0].dies.size.with_noun("die", "dies")
-  Console.print("Saved {wafers} of {dies}.")
+  wrong = lot.key.size.with_noun("wrong count", "wrong counts")
+  Console.print("Saved {wafers} of {dies}, and a summary with {wrong}.")
   0
 }

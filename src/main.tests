@@ -3,6 +3,7 @@ import server/scenarios {
   CommandResult, check_all_or_nothing, check_concurrent, read_file, run_command, write_file,
 }
 import ./audit
+import ./mistakes { Kind }
 
 fn with_tool(scene: fn()) { scenarios.run(main, autostart: false, scene) }
 
@@ -33,7 +34,7 @@ test "a small wafer's text map" with scenarios {
     """
   with_tool(() => {
     expect forge("--diameter 50 --die 6.5x8 --edge-exclusion 1 --recipe perfect --seed 7")
-      == CommandResult { stdout: "Saved 1 wafer of 23 dies.\n" }
+      == CommandResult { stdout: "Saved 1 wafer of 23 dies, and a summary with 0 wrong counts.\n" }
     expect read_file("lot/wafer-01.txt") == expected
   })
 }
@@ -99,5 +100,78 @@ test "the summary is what you get by counting the saved maps" (order: Order) wit
   with_tool(() => {
     expect forge(order.options()).exit_code == 0
     expect audit.saved("summary.csv") == audit.recount(order.wafers)
+    expect audit.saved("key.csv") == "{audit.key_header}\n"
+  })
+}
+
+data Wish { kind: Kind, is_for_lot: Bool, is_for_edge: Bool, times: Few }
+
+fn Wish.text(self) -> Text {
+  wafer = if @is_for_lot { ",wafer=all" } else { "" }
+  zone = if @is_for_edge { ",zone=edge" } else { "" }
+  "{@kind.label}{wafer}{zone},times={@times}"
+}
+
+fn plant_options(wishes: [Wish]) -> Text { wishes.map(wish => "--plant {wish.text()}").join(" ") }
+
+// Checks the key against a recount, and against what was asked for.
+fn check_key(wafer_count: Int, wishes: [Wish]) {
+  key = audit.saved("key.csv")
+  expect key.lines()[0] == audit.key_header
+  rows = key.lines()[1..].map(line => line.split(',').list())
+  expect rows.map(row => row[..6].join(",")) == audit.wrong_counts(wafer_count)
+
+  var number = 0
+  for wish in wishes {
+    for _ in 0..wish.times {
+      number += 1
+      own = rows.filter(row => row[6] == "{number}")
+      expect own.size == if wish.kind is :misbinned | :swapped { 2 } else { 1 }
+      for row in own {
+        expect row[7] == wish.kind.label and (row[0] == "all") == wish.is_for_lot
+        expect row[0] == own[0][0] and row[1] == if wish.is_for_edge { "edge" } else { "all" }
+      }
+    }
+  }
+
+  expect rows.all(row => (row[6].to_int() else panic("not a number")) <= number)
+}
+
+test "the key lists just the counts that differ from the maps" (order: Order, wishes: [Wish; 2])
+    with scenarios {
+  with_tool(() => {
+    result = forge("{order.options()} {plant_options(wishes)}")
+    if result.exit_code == 0 {
+      check_key(order.wafers, wishes)
+    } else {
+      // A wafer with a few dies, or no failures, has no room for most errors.
+      expect wishes.any(
+        wish => result == refusal("--plant \"{wish.text()}\": too few counts can take this error")
+      )
+      expect read_file("lot/summary.csv") is none
+    }
+  })
+}
+
+test "an ordinary lot takes every kind at once, and its maps don't change" with scenarios {
+  wishes = Kind.all.map(kind => Wish { kind, is_for_lot: false, is_for_edge: false, times: 2 })
+  with_tool(() => {
+    expect forge("--wafers 5 {plant_options(wishes)}") == CommandResult {
+      stdout: "Saved 5 wafers of 2,155 dies, and a summary with 16 wrong counts.\n",
+    }
+
+    check_key(5, wishes)
+    expect run_command("--out plain --wafers 5").exit_code == 0
+    expect read_file("plain/wafer-05.txt") == audit.saved("wafer-05.txt")
+  })
+}
+
+test "an error that can't be planted is refused" with scenarios {
+  with_tool(() => {
+    expect forge("--plant dropped,wafer=2") == refusal(
+      "--plant \"dropped,wafer=2\": wafer= has to be all, or a number from 1 to that of --wafers"
+    )
+    expect forge("--recipe perfect --plant doubled --plant dropped,bin=2")
+      == refusal("--plant \"dropped,bin=2\": too few counts can take this error")
   })
 }

@@ -16,11 +16,12 @@ pub data Die { site: Site, zone: Zone, bin: Bin }
 pub data WaferMap { number: WaferNumber, dies: List<Die> }
 
 // Each use of the seed has its own stream, so that changing one option leaves the rest alone.
-type Stream = gradient | dies(WaferNumber) | cracks(WaferNumber)
+pub type Stream = gradient | planting | dies(WaferNumber) | cracks(WaferNumber)
 
-fn Process.rng(self, stream: Stream) -> random.Rng {
+pub fn Process.rng(self, stream: Stream) -> random.Rng {
   random.stream(@seed, match stream {
     :gradient => 0
+    :planting => 1
     :dies(number) => 2 * number
     :cracks(number) => 2 * number + 1
   })

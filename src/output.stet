@@ -22,5 +22,6 @@ pub fn save(lot: Lot, folder: Path) {
     }
 
     tree.add_file("summary.csv", add => add(summary_csv.summary(lot.summary)))
+    tree.add_file("key.csv", add => add(summary_csv.key(lot.key)))
   })
 }

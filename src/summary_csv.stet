@@ -1,6 +1,7 @@
-// Writes the tester summary as CSV.
+// Writes the tester summary and its answer key as CSV.
 import csv
 import ./counts { Count, Place }
+import ./summaries { KeyEntry }
 
 const place_columns: List<Text> = ["wafer", "zone", "bin", "bin_name"]
 
@@ -17,5 +18,19 @@ pub fn summary(counts: [Count]) -> Text {
   var out = csv.Writer.for_programs(',', line_ending: :lf)
   out.write_row(place_columns + ["count"])
   for count in counts { out.write_row(place_cells(count.place) + ["{count.dies}"]) }
+  out.take_text()
+}
+
+pub fn key(entries: [KeyEntry]) -> Text {
+  var out = csv.Writer.for_programs(',', line_ending: :lf)
+  out.write_row(place_columns + ["reported_count", "true_count", "error", "kind"])
+  for entry in entries {
+    error = entry.error
+    out.write_row(
+      place_cells(entry.place)
+        + ["{error.reported}", "{entry.true_count}", "{error.number}", "{error.kind.label}"]
+    )
+  }
+
   out.take_text()
 }
