@@ -96,3 +96,36 @@ pub fn wrong_counts(wafer_count: Int) -> List<Text> {
 
   found
 }
+
+fn integer(text: Str) -> Int { text.to_int() else panic("{text} isn't an integer") }
+
+// Returns the rows of a saved text map.
+pub fn text_rows(name: Str) -> List<Text> {
+  text = saved(name)
+  rows = text.cut_text("map:\n").1 else panic("no map")
+  rows.lines().map(row => "{row}")
+}
+
+// Paints a saved picture's rectangles as the rows of a text map, and checks that none overlap.
+pub fn picture_rows(name: Str, columns: Int, rows: Int) -> List<Text> {
+  svg = saved(name)
+  var grid = List.filled(rows, List.filled(columns, u8('.')))
+  for line in svg.lines() {
+    rest = line.strip_prefix(`<path id="bin-`) else continue
+    outline = rest.split('"').get(4) else panic("no outline")
+    for rectangle in outline.split('z').filter(each => not each.is_empty()) {
+      [_, column, row, width, "1", back] =
+        rectangle.split_in(separators).list() else panic("not a rectangle")
+      expect integer(back) == -integer(width)
+      for i in 0..integer(width) {
+        edit mark = grid[rows / 2 + integer(row)][columns / 2 + integer(column) + i]
+        expect mark == '.'
+        mark = rest[0]
+      }
+    }
+  }
+
+  grid.map(row => row.utf8_lossy())
+}
+
+const separators = ascii_set("Mhv ")

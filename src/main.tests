@@ -3,6 +3,7 @@ import server/scenarios {
   CommandResult, check_all_or_nothing, check_concurrent, read_file, run_command, write_file,
 }
 import ./audit
+import ./bins { Bin }
 import ./mistakes { Kind }
 
 fn with_tool(scene: fn()) { scenarios.run(main, autostart: false, scene) }
@@ -173,5 +174,22 @@ test "an error that can't be planted is refused" with scenarios {
     )
     expect forge("--recipe perfect --plant doubled --plant dropped,bin=2")
       == refusal("--plant \"dropped,bin=2\": too few counts can take this error")
+  })
+}
+
+test "the picture shows the same dies as the text" (order: Order) with scenarios {
+  with_tool(() => {
+    expect forge(order.options()).exit_code == 0
+    name = "wafer-0{order.wafers}"
+    rows = audit.text_rows("{name}.txt")
+    expect audit.picture_rows("{name}.svg", rows[0].size, rows.size) == rows
+
+    svg = audit.saved("{name}.svg")
+    for bin in Bin.all {
+      count = rows.sum(row => row.count("{bin.number}"))
+      expect svg.lines().any(
+        line => line.contains(">{bin.number} {bin.name}<") and line.ends_with(">{count}</text>")
+      )
+    }
   })
 }

@@ -3,6 +3,7 @@ import file_trees
 import system
 import ./lots { Lot }
 import ./map_text
+import ./picture
 import ./summary_csv
 
 // The folder appears whole or not at all, and replaces nothing. Otherwise one run's maps could end
@@ -19,6 +20,7 @@ pub fn save(lot: Lot, folder: Path) {
     for map in lot.maps {
       name = "wafer-{map.number.zero_pad(2)}"
       tree.add_file("{name}.txt", add => add(map_text.render(lot.process, map)))
+      tree.add_file("{name}.svg", add => add(picture.render(lot.process, map)))
     }
 
     tree.add_file("summary.csv", add => add(summary_csv.summary(lot.summary)))
