@@ -1,0 +1,38 @@
+#!/bin/sh
+# Runs the built program, $PROGRAM, in an empty folder.
+set -eu
+
+same() {
+  [ "$2" = "$3" ] || { echo "$1: expected '$2', but got '$3'"; exit 1; }
+}
+
+forge() {
+  "$PROGRAM" --wafers 25 --plant off-by-one,times=2 --plant swapped,wafer=7 "$@" > /dev/null
+}
+
+# The same options and seed give the same bytes, and another seed gives another key.
+forge --out first --seed 42
+forge --out second --seed 42
+diff -r first second
+forge --out other --seed 43
+if cmp -s first/key.csv other/key.csv; then echo "the seed made no difference"; exit 1; fi
+
+# Teams keep their seeds, so this mustn't change by accident, or from one machine to another.
+same "the checksum for seed 42" "2615260187 422820" "$(cat first/wafer-* first/summary.csv first/key.csv | cksum)"
+
+# A lot that's already there is left alone.
+code=0
+forge --out first --seed 43 2> /dev/null || code=$?
+same "the exit code for a full folder" 1 "$code"
+diff -r first second
+
+# Two wafers of a million dies each, where one of the lot's totals is wrong.
+"$PROGRAM" --out large --wafers 2 --die 0.25x0.25 --recipe ramp --plant doubled,wafer=all,bin=4 > /dev/null
+for bin in 1 2 3 4 5 6; do
+  count=$(($(cat large/wafer-*.txt | grep -v : | tr -cd "$bin" | wc -c)))
+  if [ "$bin" = 4 ]; then
+    same "the key" "all,all,4,leakage,$((2 * count)),$count,1,doubled" "$(sed 1d large/key.csv)"
+    count=$((2 * count))
+  fi
+  same "bin $bin" "$count" "$(grep "^all,all,$bin," large/summary.csv | cut -d, -f5)"
+done
