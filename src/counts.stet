@@ -54,7 +54,6 @@ pub fn count_all(maps: [WaferMap]) -> List<Count> {
     wafer = ZoneTallies.of(map.dies)
     counts.append(counts_in(wafer, at + 1, proof_only(map.dies)))
     proof tallies.sums_are_exact(lot, all_dies(maps[..at]), wafer, map.dies)
-    prove all_dies(maps[..at + 1]) == all_dies(maps[..at]) + map.dies
     lot += wafer
   }
 

@@ -141,11 +141,6 @@ pub fn Geometry.sites(self) -> List<Site> {
 
   var sites = List<Site>()
   for row in -last_row..last_row + 1 {
-    invariant every site in sites { @has_all_corners_inside(site) and site.row < row }
-    invariant every site: Site {
-      if @has_all_corners_inside(site) and site.row < row { sites.has(site) }
-    }
-
     for column in -last_column..last_column + 1 {
       invariant every site in sites {
         @has_all_corners_inside(site) and site.is_before(Site { column, row })

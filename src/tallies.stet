@@ -80,14 +80,11 @@ proof fn tallies_add_exactly(a: Tally, m: Int, b: Tally, n: Int, bin: Bin) {
   prove identical((a + b).per_bin[Int(bin)], a.per_bin[Int(bin)] + b.per_bin[Int(bin)])
 }
 
-proof fn tally_reads_back(tally: Tally, count: Int, bin: Bin) {
-  require tally.holds(bin, count)
-  claim tally.count(bin) == count
-}
-
 pub proof fn sums_are_exact(a: ZoneTallies, a_dies: [Die], b: ZoneTallies, b_dies: [Die]) {
   require a.are_for(a_dies), b.are_for(b_dies), a_dies.size + b_dies.size <= max_count
   claim (a + b).are_for(a_dies + b_dies)
+
+  // Each zone adds up exactly, for the same reason.
   prove every bin: Bin {
     (a + b).center.holds(bin, count_of(a_dies + b_dies, :center, bin))
   } by {
@@ -129,14 +126,11 @@ pub proof fn counts_are_exact(tallies: ZoneTallies, dies: [Die], zone: Zone?, bi
   require tallies.are_for(dies), dies.size <= max_count
   claim tallies.count(zone, bin) == count_of(dies, zone, bin)
 
+  // The zones share out the dies, and each of the two additions is exact.
   center = count_of(dies, :center, bin)
   middle = count_of(dies, :middle, bin)
   edge = count_of(dies, :edge, bin)
   prove center + middle + edge == count_of(dies, none, bin)
   tallies_add_exactly(tallies.center, center, tallies.middle, middle, bin)
   tallies_add_exactly(tallies.center + tallies.middle, center + middle, tallies.edge, edge, bin)
-  tally_reads_back(tallies.center, center, bin)
-  tally_reads_back(tallies.middle, middle, bin)
-  tally_reads_back(tallies.edge, edge, bin)
-  tally_reads_back(tallies.center + tallies.middle + tallies.edge, center + middle + edge, bin)
 }
