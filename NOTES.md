@@ -7,6 +7,8 @@
   counting the map.
 - **Where does the grid of dies sit?** The spec gives no offset, notch, flat or scribe width. One
   die is centered on the wafer, the wafer is a full circle, and the die size is the grid's pitch.
+- **Should a huge lot be refused?** The spec gives no limit, so there's none, and a lot is held in
+  memory until it's saved. A die size that's given in meters by mistake can exhaust memory.
 
 ## Rules that must always hold
 1. A die is on the map exactly when its farthest corner is within the usable radius. A die that's

@@ -6,7 +6,8 @@ import ./summaries { KeyEntry, is_listed }
 
 pub data Lot { process: Process, maps: List<WaferMap>, summary: List<Count>, key: List<KeyEntry> }
 
-pub fn forge(process: Process, wafer_count: WaferNumber, requests: [Request]) -> Lot {
+// This reads no clock, file or outside randomness, so its arguments decide the whole lot.
+pub fn forge(process: Process, wafer_count: WaferNumber, requests: [Request]) -> Lot uses nothing {
   // Each map has each whole die once, and nothing else.
   claim if succeeds {
     result.process == process and result.maps.size == wafer_count
