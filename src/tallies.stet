@@ -1,7 +1,6 @@
 // Counts of dies per bin, which add up across zones and wafers.
 //
 // A vector holds floats. They're exact here, since each is a whole number up to `max_count`.
-import arrays
 import ./bins { Bin }
 import ./geometry { Zone }
 import ./maps { Die }
@@ -36,12 +35,16 @@ pub spec fn ZoneTallies.are_for(self, dies: [Die]) -> Bool {
 fn Tally.of(dies: [Die], zone: Zone) -> Tally {
   claim every bin: Bin { result.holds(bin, count_of(dies, zone, bin)) }
 
-  Tally {
-    per_bin: arrays.map(
-      Bin.all,
-      bin => F64(dies.count(die => die.bin == bin and die.zone == zone)),
-    ),
+  var tally = Tally { per_bin: [0.0; 6] }
+  for at, bin in Bin.all {
+    invariant every done: Bin {
+      if Int(done) < at { tally.holds(done, count_of(dies, zone, done)) }
+    }
+
+    tally.per_bin[at] = F64(dies.count(die => die.bin == bin and die.zone == zone))
   }
+
+  tally
 }
 
 pub fn ZoneTallies.of(dies: [Die]) -> ZoneTallies {
