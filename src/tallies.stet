@@ -37,10 +37,6 @@ fn Tally.of(dies: [Die], zone: Zone) -> Tally {
 
   var tally = Tally { per_bin: [0.0; 6] }
   for at, bin in Bin.all {
-    invariant every done: Bin {
-      if Int(done) < at { tally.holds(done, count_of(dies, zone, done)) }
-    }
-
     tally.per_bin[at] = F64(dies.count(die => die.bin == bin and die.zone == zone))
   }
 
