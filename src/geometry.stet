@@ -83,9 +83,26 @@ pub proof fn whole_dies_are_usable_throughout(geometry: Geometry, site: Site, x:
 // Rings around the wafer's center, each a third of the usable radius wide.
 pub type Zone = center | middle | edge
 
+// Whether a die's center is at least this many thirds of the usable radius from the wafer's.
+pub spec fn Geometry.is_thirds_out(self, site: Site, thirds: Int) -> Bool {
+  x = 3 * 2 * site.column * @die.width.units
+  y = 3 * 2 * site.row * @die.height.units
+  distance = thirds * (@diameter.units - 2 * @edge_exclusion.units)
+  x * x + y * y >= distance * distance
+}
+
+pub spec fn Geometry.is_in_zone(self, site: Site, zone: Zone) -> Bool {
+  match zone {
+    :center => not @is_thirds_out(site, 1)
+    :middle => @is_thirds_out(site, 1) and not @is_thirds_out(site, 2)
+    :edge => @is_thirds_out(site, 2)
+  }
+}
+
 // Goes by the die's center. One that's exactly between two zones is in the outer one.
 pub fn Geometry.zone_of(self, site: Site) -> Zone {
   require @is_whole(site)
+  claim every zone: Zone { @is_in_zone(site, zone) == (zone == result) }
 
   (x, y) = @center_of(site)
   radius = @usable_radius()

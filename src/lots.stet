@@ -17,6 +17,18 @@ pub fn forge(process: Process, wafer_count: WaferNumber, requests: [Request]) ->
     every i, map in result.maps { map.number == i + 1 and process.is_covered_by(map.dies) }
   }
 
+  // Neither the size of the lot nor the errors in its summary make any difference to a map.
+  claim if succeeds {
+    every i, map in result.maps { map == process.probe(i + 1) }
+  }
+
+  // The zone that a die is counted in is the one that its center lies in.
+  claim if succeeds {
+    every map in result.maps {
+      every die in map.dies { process.geometry.is_in_zone(die.site, die.zone) }
+    }
+  }
+
   // A tool that finds a wrong count is never told that it's a false alarm.
   claim if succeeds {
     every count in result.summary {

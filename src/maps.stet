@@ -58,6 +58,7 @@ pub spec fn Process.is_covered_by(self, dies: [Die]) -> Bool {
 pub fn Process.probe(self, number: WaferNumber) -> WaferMap {
   claim result.number == number
   claim @is_covered_by(result.dies)
+  claim every die in result.dies { @geometry.is_in_zone(die.site, die.zone) }
 
   var lot_rng = @rng(:gradient), rng = @rng(:dies(number))
   gradient = Gradient.new(@recipe, number, edit lot_rng)
