@@ -20,6 +20,50 @@ pub spec fn is_on_maps(maps: [WaferMap], place: Place, dies: Int) -> Bool {
   }
 }
 
+// Whether a lot of this many wafers has such a place.
+pub spec fn Place.is_in_lot(self, wafer_count: Int) -> Bool {
+  if @wafer is some(number) { number <= wafer_count } else { true }
+}
+
+// Whether there's a count for each wafer, zone and bin, and for each total, and for nothing else.
+pub spec fn has_every_place(counts: [Count], wafer_count: Int) -> Bool {
+  every place: Place {
+    place.is_in_lot(wafer_count) == any count in counts { count.place == place }
+  }
+}
+
+pub spec fn has_no_place_twice(counts: [Count]) -> Bool {
+  every i in 0..counts.size {
+    every j in 0..i { counts[j].place != counts[i].place }
+  }
+}
+
+// Where a place's count is among the 24 of its wafer.
+spec fn Place.line_in_wafer(self) -> Int {
+  6 * (if @zone is some(zone) { Int(zone) } else { 3 }) + Int(@bin)
+}
+
+// Where a place's count is in the summary: by wafer, zone and bin, with each total after its parts.
+spec fn Place.line(self, wafer_count: Int) -> Int {
+  24 * (if @wafer is some(number) { number - 1 } else { wafer_count }) + @line_in_wafer()
+}
+
+spec fn are_in_order(counts: [Count], wafer_count: Int) -> Bool {
+  every i, count in counts {
+    count.place.is_in_lot(wafer_count) and count.place.line(wafer_count) == i
+  }
+}
+
+// Each place has a line of its own, so a full list in order has each of them once.
+proof fn full_lists_have_each_place_once(counts: [Count], wafer_count: Size) {
+  require are_in_order(counts, wafer_count), counts.size == 24 * (wafer_count + 1)
+  claim has_every_place(counts, wafer_count) and has_no_place_twice(counts)
+
+  prove every place: Place {
+    if place.is_in_lot(wafer_count) { counts[place.line(wafer_count)].place == place }
+  }
+}
+
 const zones: [Zone?; 4] = [:center, :middle, :edge, none]
 
 // Returns a count for each zone and bin. A zone's bins are together, in order.
@@ -28,6 +72,8 @@ fn counts_in(tally: ZoneTallies, wafer: WaferNumber?, dies: ProofOnly<List<Die>>
   claim every count in result {
     count.place.wafer == wafer and count.dies == count_of(dies, count.place.zone, count.place.bin)
   }
+
+  claim result.size == 24 and every i, count in result { count.place.line_in_wafer() == i }
 
   var counts = List<Count>()
   for zone in zones {
@@ -43,11 +89,13 @@ fn counts_in(tally: ZoneTallies, wafer: WaferNumber?, dies: ProofOnly<List<Die>>
 // Returns each wafer's counts, and then the lot's.
 pub fn count_all(maps: [WaferMap]) -> List<Count> {
   claim every count in result { is_on_maps(maps, count.place, count.dies) }
+  claim has_every_place(result, maps.size) and has_no_place_twice(result)
 
   var counts = List<Count>(), lot = ZoneTallies.of([]), total = 0
   for at, map in maps {
     invariant lot.are_for(all_dies(maps[..at])) and total == all_dies(maps[..at]).size <= max_count
     invariant every count in counts { is_on_maps(maps, count.place, count.dies) }
+    invariant counts.size == 24 * at and are_in_order(counts, maps.size)
 
     total += map.dies.size
     if total > max_count { panic("that many dies don't fit in memory") }
@@ -57,5 +105,7 @@ pub fn count_all(maps: [WaferMap]) -> List<Count> {
     lot += wafer
   }
 
-  counts + counts_in(lot, none, proof_only(all_dies(maps)))
+  counts.append(counts_in(lot, none, proof_only(all_dies(maps))))
+  proof full_lists_have_each_place_once(counts, maps.size)
+  counts
 }

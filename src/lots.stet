@@ -1,8 +1,8 @@
 // Makes all that's known about a lot of wafers.
-import ./counts { Count, is_on_maps }
+import ./counts { Count, has_every_place, has_no_place_twice, is_on_maps }
 import ./maps { Process, WaferMap, WaferNumber }
 import ./planting { Request }
-import ./summaries { KeyEntry, is_listed }
+import ./summaries { KeyEntry, is_listed, lists_no_place_twice }
 
 pub data Lot { process: Process, maps: List<WaferMap>, summary: List<Count>, key: List<KeyEntry> }
 
@@ -27,6 +27,13 @@ pub fn forge(process: Process, wafer_count: WaferNumber, requests: [Request]) ->
     every map in result.maps {
       every die in map.dies { process.geometry.is_in_zone(die.site, die.zone) }
     }
+  }
+
+  // Each wafer, zone and bin has exactly one count, and at most one row in the key.
+  claim if succeeds {
+    has_every_place(result.summary, wafer_count)
+      and has_no_place_twice(result.summary)
+      and lists_no_place_twice(result.key)
   }
 
   // A tool that finds a wrong count is never told that it's a false alarm.

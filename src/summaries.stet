@@ -1,6 +1,6 @@
 // A tester summary and its answer key. Both are read from the same lines, and only `misreport` can
 // make a count wrong, so the two can't disagree.
-import ./counts { Count, Place }
+import ./counts { Count, Place, has_no_place_twice }
 import ./mistakes { Kind }
 
 // A mistake that takes two bins has the same `number` on both of its lines.
@@ -14,6 +14,12 @@ pub spec fn KeyEntry.is_error(self) -> Bool { @error.reported != @true_count }
 
 pub spec fn is_listed(reported: Count, key: [KeyEntry]) -> Bool {
   any entry in key { entry.reported() == reported }
+}
+
+pub spec fn lists_no_place_twice(key: [KeyEntry]) -> Bool {
+  every i in 0..key.size {
+    every j in 0..i { key[j].place != key[i].place }
+  }
 }
 
 pub type Summary { pub readonly truth: List<Count>, pub readonly errors: List<Planted?> }
@@ -38,6 +44,8 @@ pub fn Summary.misreport(edit self, line: Int, error: Planted) {
 
 // The counts as the tester reports them.
 pub fn Summary.reported(self) -> List<Count> {
+  claim result.size == @truth.size and every i, count in result { count.place == @truth[i].place }
+
   List.filled_by(@truth.size, i => Count {
     place: @truth[i].place,
     dies: @errors[i]?.reported else @truth[i].dies,
@@ -51,8 +59,16 @@ pub fn Summary.key(self) -> List<KeyEntry> {
     @truth.has(entry.truth()) and @reported().has(entry.reported()) and entry.is_error()
   }
 
+  claim if has_no_place_twice(@truth) { lists_no_place_twice(result) }
+
   var key = List<KeyEntry>()
   for i, count in @truth {
+    invariant every entry in key {
+      any j in 0..i { @truth[j].place == entry.place }
+    }
+
+    invariant if has_no_place_twice(@truth) { lists_no_place_twice(key) }
+
     if @errors[i] is some(error) {
       key.push(KeyEntry { place: count.place, true_count: count.dies, error })
     }
