@@ -38,6 +38,16 @@ pub spec fn has_no_place_twice(counts: [Count]) -> Bool {
   }
 }
 
+// Whether the six bins of each wafer and zone are next to each other, in order.
+pub spec fn has_bins_together(counts: [Count]) -> Bool {
+  every i, count in counts {
+    every bin: Bin {
+      line = i - Int(count.place.bin) + Int(bin)
+      0 <= line < counts.size and counts[line].place == Place { ..count.place, bin }
+    }
+  }
+}
+
 // Where a place's count is among the 24 of its wafer.
 spec fn Place.line_in_wafer(self) -> Int {
   6 * (if @zone is some(zone) { Int(zone) } else { 3 }) + Int(@bin)
@@ -58,6 +68,7 @@ spec fn are_in_order(counts: [Count], wafer_count: Int) -> Bool {
 proof fn full_lists_have_each_place_once(counts: [Count], wafer_count: Size) {
   require are_in_order(counts, wafer_count), counts.size == 24 * (wafer_count + 1)
   claim has_every_place(counts, wafer_count) and has_no_place_twice(counts)
+  claim has_bins_together(counts)
 
   prove every place: Place {
     if place.is_in_lot(wafer_count) { counts[place.line(wafer_count)].place == place }
@@ -90,6 +101,7 @@ fn counts_in(tally: ZoneTallies, wafer: WaferNumber?, dies: ProofOnly<List<Die>>
 pub fn count_all(maps: [WaferMap]) -> List<Count> {
   claim every count in result { is_on_maps(maps, count.place, count.dies) }
   claim has_every_place(result, maps.size) and has_no_place_twice(result)
+  claim has_bins_together(result)
 
   var counts = List<Count>(), lot = ZoneTallies.of([]), total = 0
   for at, map in maps {

@@ -1,7 +1,7 @@
 // Makes all that's known about a lot of wafers.
 import ./counts { Count, has_every_place, has_no_place_twice, is_on_maps }
 import ./maps { Process, WaferMap, WaferNumber }
-import ./planting { Request }
+import ./planting { Request, has_just_the_errors }
 import ./summaries { KeyEntry, is_listed, lists_no_place_twice }
 
 pub data Lot { process: Process, maps: List<WaferMap>, summary: List<Count>, key: List<KeyEntry> }
@@ -36,6 +36,10 @@ pub fn forge(process: Process, wafer_count: WaferNumber, requests: [Request]) ->
       and lists_no_place_twice(result.key)
   }
 
+  claim if succeeds {
+    every count in result.summary { count.dies >= 0 }
+  }
+
   // A tool that finds a wrong count is never told that it's a false alarm.
   claim if succeeds {
     every count in result.summary {
@@ -52,8 +56,13 @@ pub fn forge(process: Process, wafer_count: WaferNumber, requests: [Request]) ->
     }
   }
 
+  // The key has each requested error, of its kind and in the place that was named, and no other.
+  claim if succeeds { has_just_the_errors(result.key, requests) }
+
   wafers = List.filled_by(wafer_count, i => process.probe(i + 1))
   var rng = process.rng(:planting)
   summary = planting.plant(counts.count_all(wafers), requests, edit rng)
-  Lot { process, maps: wafers, summary: summary.reported(), key: summary.key() }
+  key = summary.key()
+  proof planting.key_has_what_was_planted(summary, key, requests)
+  Lot { process, maps: wafers, summary: summary.reported(), key }
 }

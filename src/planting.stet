@@ -1,11 +1,13 @@
 // Chooses where the requested errors go.
 import random
 import ./bins { Bin }
-import ./counts { Count, Place }
+import ./counts { Count, Place, has_bins_together }
 import ./geometry { Zone }
 import ./maps { WaferNumber }
 import ./mistakes { Kind }
-import ./summaries { Planted, Summary }
+import ./summaries { KeyEntry, Planted, Summary }
+
+part proofs/planting
 
 pub type Wafers = any_one | numbered(WaferNumber) | whole_lot
 pub type Times = Int where it >= 1
@@ -22,6 +24,61 @@ pub data Request {
 // `request` is a position in the list of requests.
 pub data NoRoom { request: Int }
 
+// Whether a place is in the wafer, zone and bin that a request names.
+spec fn Request.names(self, place: Place) -> Bool {
+  (place.wafer is none) == (@wafers is :whole_lot)
+    and (if @wafers is :numbered(number) { place.wafer == number } else { true })
+    and place.zone == @zone
+    and (if @bin is some(bin) { place.bin == bin } else { true })
+}
+
+// Whether these rows of a key are one error that a request asks for. They're the same row, unless
+// its kind takes two bins.
+spec fn Request.is_met_by(self, first: KeyEntry, second: KeyEntry) -> Bool {
+  @names(first.place)
+    and first.error.kind == @kind
+    and second.error.kind == @kind
+    and @kind.explains(first.true_count, second.true_count, first.error.reported)
+    and if @kind is :misbinned | :swapped { are_a_pair(first, second) } else { second == first }
+}
+
+// Whether two rows are for two bins of one wafer and zone, and one gains what the other loses.
+spec fn are_a_pair(first: KeyEntry, second: KeyEntry) -> Bool {
+  second.place.wafer == first.place.wafer
+    and second.place.zone == first.place.zone
+    and second.place.bin != first.place.bin
+    and second.error.reported - second.true_count == first.true_count - first.error.reported
+}
+
+// Whether the key's rows with this number are one error that a request asks for, and no more.
+spec fn has_error(key: [KeyEntry], number: Int, request: Request) -> Bool {
+  any first in key {
+    any second in key {
+      request.is_met_by(first, second) and every row in key {
+        (row.error.number == number) == (row == first or row == second)
+      }
+    }
+  }
+}
+
+spec fn error_count(requests: [Request]) -> Int { requests.sum(request => request.times) }
+
+// Errors are numbered from 1, in the order of the requests.
+spec fn first_number_of(requests: [Request], at: Int) -> Int {
+  require 0 <= at <= requests.size
+
+  error_count(requests[..at]) + 1
+}
+
+// Whether a key has each requested error, and no other.
+pub spec fn has_just_the_errors(key: [KeyEntry], requests: [Request]) -> Bool {
+  (every row in key { 1 <= row.error.number <= error_count(requests) })
+    and every at, request in requests {
+      first_number = first_number_of(requests, at)
+      every number in first_number..first_number + request.times { has_error(key, number, request) }
+    }
+}
+
 fn Request.allows(self, place: Place) -> Bool {
   is_right_wafer = match @wafers {
     :any_one => place.wafer is not none
@@ -36,6 +93,9 @@ data Change { line: Int, reported: Int }
 
 // Returns each way to make this mistake on a line, that touches only counts that are still true.
 fn ways_to_plant(summary: Summary, kind: Kind, line: Int) -> List<List<Change>> {
+  proved require 0 <= line < summary.truth.size, can_take_errors(summary.truth)
+  claim every way in result { is_way_to_plant(summary, kind, line, way) }
+
   if summary.errors[line] is not none { return [] }
   count = summary.truth[line]
   if not kind.takes_two_bins {
@@ -62,31 +122,103 @@ fn ways_to_plant(summary: Summary, kind: Kind, line: Int) -> List<List<Change>> 
 // The lines that could take a request's mistake if it were the only one.
 data Candidates { request: Int, lines: List<Int>, first_number: Int }
 
+// Plants one of a request's errors on a line, or returns false if there's no way to.
+fn plant_one(
+  edit summary: Summary,
+  request: Request,
+  number: Int,
+  line: Int,
+  edit rng: random.Rng,
+) -> Bool {
+  proved require can_take_errors(summary.truth), is_named(summary.truth, line, request)
+  proved require not uses_number(summary, number)
+  claim adds_only(old summary, summary, number, number + Int(result))
+  claim if result { is_planted(summary, number, request) }
+
+  changes = rng.choice(ways_to_plant(summary, request.kind, line)) else return false
+  summary.misreport(line, Planted { number, kind: request.kind, reported: changes[0].reported })
+  if changes.get(1) is some(change) {
+    summary.misreport(change.line, Planted {
+      number,
+      kind: request.kind,
+      reported: change.reported,
+    })
+  }
+
+  prove is_planted_on(summary, number, request, line, changes[changes.size - 1].line)
+  true
+}
+
+// Plants all of a request's errors, each on one of its lines, or else fails.
+fn plant_request(
+  edit summary: Summary,
+  request: Request,
+  candidates: Candidates,
+  edit rng: random.Rng,
+) {
+  spec first = candidates.first_number
+  proved require can_take_errors(summary.truth)
+  proved require every line in candidates.lines { is_named(summary.truth, line, request) }
+  proved require every number in first..first + request.times { not uses_number(summary, number) }
+  claim if succeeds {
+    adds_only(old summary, summary, first, first + request.times)
+  }
+
+  claim if succeeds {
+    every number in first..first + request.times { is_planted(summary, number, request) }
+  }
+
+  var lines = copy candidates.lines, done = 0
+  rng.shuffle(edit lines)
+  while done < request.times {
+    invariant 0 <= done <= request.times and adds_only(old summary, summary, first, first + done)
+    invariant every line in lines { is_named(summary.truth, line, request) }
+    invariant every number in first..first + done { is_planted(summary, number, request) }
+
+    line = lines.pop() else fail NoRoom { request: candidates.request }
+    next = candidates.first_number + done
+    spec before = summary
+    if plant_one(edit summary, request, next, line, edit rng) { done += 1 }
+    prove every number in first..next { is_planted(summary, number, request) } by {
+      errors_stay_planted(before, summary, next, next + 1, number, request)
+    }
+  }
+}
+
 fn try_planting(
   truthful: Summary,
   requests: [Request],
   all_candidates: [Candidates],
   edit rng: random.Rng,
 ) -> Summary {
-  claim if succeeds { result.truth == truthful.truth }
+  proved require can_take_errors(truthful.truth), every error in truthful.errors { error is none }
+  proved require are_candidates_for(all_candidates, requests, truthful.truth)
+  claim if succeeds {
+    result.truth == truthful.truth and are_all_planted(result, requests)
+  }
 
   var summary = copy truthful
-  for candidates in all_candidates {
-    request = requests[candidates.request]
-    var lines = copy candidates.lines, done = 0
-    rng.shuffle(edit lines)
-    while done < request.times {
-      line = lines.pop() else fail NoRoom { request: candidates.request }
-      changes = rng.choice(ways_to_plant(summary, request.kind, line)) else continue
-      for change in changes {
-        summary.misreport(change.line, Planted {
-          number: candidates.first_number + done,
-          kind: request.kind,
-          reported: change.reported,
-        })
+  proof numbers_do_not_overlap(requests)
+  for at, candidates in all_candidates {
+    invariant summary.truth == truthful.truth
+    invariant every error in summary.errors {
+      if error is some(planted) {
+        any earlier in all_candidates[..at] {
+          is_number_of(requests, earlier.request, planted.number)
+        }
       }
+    }
 
-      done += 1
+    invariant every earlier in all_candidates[..at] {
+      is_request_planted(summary, requests, earlier.request)
+    }
+
+    spec before = summary
+    plant_request(edit summary, requests[candidates.request], candidates, edit rng)
+    prove every earlier in all_candidates[..at] {
+      is_request_planted(summary, requests, earlier.request)
+    } by {
+      requests_stay_planted(before, summary, requests, candidates.request, earlier.request)
     }
   }
 
@@ -98,13 +230,21 @@ const attempts = 100
 // Plants every requested error, with no two on one count, or else fails. They're numbered from 1,
 // in the order of the requests.
 pub fn plant(take truth: List<Count>, requests: [Request], edit rng: random.Rng) -> Summary {
-  claim if succeeds { result.truth == truth }
+  proved require can_take_errors(truth)
+  claim if succeeds { result.truth == truth and are_all_planted(result, requests) }
 
   truthful = Summary.new(truth)
   var all_candidates = List<Candidates>(), first_number = 1
   for at, request in requests {
+    invariant first_number == first_number_of(requests, at) and all_candidates.size == at
+    invariant every i, candidates in all_candidates {
+      candidates.request == i and candidates.are_for(requests, truthful.truth)
+    }
+
     var lines = List<Int>()
     for line, count in truthful.truth {
+      invariant every each in lines { is_named(truthful.truth, each, request) }
+
       if request.allows(count.place)
           and not ways_to_plant(truthful, request.kind, line).is_empty() {
         lines.push(line)
@@ -118,7 +258,10 @@ pub fn plant(take truth: List<Count>, requests: [Request], edit rng: random.Rng)
 
   // One request can take the only count that suits another. So those with the fewest lines to spare
   // choose first, and if one is still left out, they all choose again.
+  spec unsorted = all_candidates
   all_candidates.sort_by(candidates => candidates.lines.size - requests[candidates.request].times)
+  proof permutation_distinct(all_candidates, unsorted, candidates => candidates.request)
+  prove every at in 0..requests.size { all_candidates.has(unsorted[at]) }
   for _ in 1..attempts {
     return try_planting(truthful, requests, all_candidates, edit rng) catch _ { continue }
   }

@@ -35,9 +35,9 @@ pub fn Summary.new(take truth: List<Count>) -> Summary {
 }
 
 pub fn Summary.misreport(edit self, line: Int, error: Planted) {
-  require 0 <= line < @truth.size, @errors[line] is none
-  require error.reported != @truth[line].dies, error.reported >= 0
-  claim @truth == old @truth
+  proved require 0 <= line < @truth.size, @errors[line] is none
+  proved require error.reported != @truth[line].dies, error.reported >= 0
+  claim @truth == old @truth and @errors == (old @errors).with_item_at(line, error)
 
   @errors[line] = error
 }
@@ -52,6 +52,21 @@ pub fn Summary.reported(self) -> List<Count> {
   })
 }
 
+// Whether an entry tells of the error on a line.
+spec fn Summary.has_on_line(self, line: Int, entry: KeyEntry) -> Bool {
+  0 <= line < @truth.size and @truth[line] == entry.truth() and @errors[line] == entry.error
+}
+
+// Whether a key has an entry for each error, and no other.
+pub spec fn Summary.has_key(self, key: [KeyEntry]) -> Bool {
+  (every entry in key {
+    any line in 0..@truth.size { @has_on_line(line, entry) }
+  })
+    and every line, error in @errors {
+      error is none or any entry in key { @has_on_line(line, entry) }
+    }
+}
+
 // In the summary's order.
 pub fn Summary.key(self) -> List<KeyEntry> {
   claim every count in @reported() { @truth.has(count) or is_listed(count, result) }
@@ -60,11 +75,16 @@ pub fn Summary.key(self) -> List<KeyEntry> {
   }
 
   claim if has_no_place_twice(@truth) { lists_no_place_twice(result) }
+  claim @has_key(result)
 
   var key = List<KeyEntry>()
   for i, count in @truth {
     invariant every entry in key {
-      any j in 0..i { @truth[j].place == entry.place }
+      any line in 0..i { @has_on_line(line, entry) }
+    }
+
+    invariant every line in 0..i {
+      @errors[line] is none or any entry in key { @has_on_line(line, entry) }
     }
 
     invariant if has_no_place_twice(@truth) { lists_no_place_twice(key) }

@@ -1,0 +1,208 @@
+// The terms and lemmas that show that planting gives just the requested errors. They speak of a
+// summary's lines, and the last lemma carries that over to its key.
+part of planting
+
+pub spec fn can_take_errors(truth: [Count]) -> Bool {
+  has_bins_together(truth) and every count in truth { count.dies >= 0 }
+}
+
+spec fn is_named(truth: [Count], line: Int, request: Request) -> Bool {
+  0 <= line < truth.size and request.names(truth[line].place)
+}
+
+spec fn row_of(count: Count, error: Planted) -> KeyEntry {
+  KeyEntry { place: count.place, true_count: count.dies, error }
+}
+
+// Whether these changes make one mistake of this kind on a line, and touch only true counts.
+spec fn is_way_to_plant(summary: Summary, kind: Kind, line: Int, changes: [Change]) -> Bool {
+  if changes.size != (if kind.takes_two_bins { 2 } else { 1 }) { return false }
+  if not every change in changes {
+    0 <= change.line < summary.truth.size
+      and summary.errors[change.line] is none
+      and change.reported >= 0
+  } {
+    return false
+  }
+
+  rows = changes.map(change => row_of(summary.truth[change.line], Planted {
+    number: 0,
+    kind,
+    reported: change.reported,
+  }))
+
+  first = rows[0]
+  last = rows[rows.size - 1]
+  changes[0].line == line
+    and kind.explains(first.true_count, last.true_count, first.error.reported)
+    and (changes.size == 1 or are_a_pair(first, last))
+}
+
+spec fn has_number(summary: Summary, line: Int, number: Int) -> Bool {
+  summary.errors.get(line) is some(some(error)) and error.number == number
+}
+
+spec fn uses_number(summary: Summary, number: Int) -> Bool {
+  any line in 0..summary.truth.size { has_number(summary, line, number) }
+}
+
+// Whether all that has changed is that true counts got errors, with numbers in `from..to`.
+spec fn adds_only(before: Summary, after: Summary, from: Int, to: Int) -> Bool {
+  after.truth == before.truth and every line in 0..before.truth.size {
+    after.errors[line] == before.errors[line]
+      or (before.errors[line] is none
+        and after.errors[line] is some(error)
+        and from <= error.number < to)
+  }
+}
+
+// Whether an error that a request asks for is on these lines, and no other line has its number.
+spec fn is_planted_on(
+  summary: Summary,
+  number: Int,
+  request: Request,
+  first: Int,
+  second: Int,
+) -> Bool {
+  0 <= first < summary.truth.size
+    and 0 <= second < summary.truth.size
+    and summary.errors[first] is some(first_error)
+    and summary.errors[second] is some(second_error)
+    and request.is_met_by(
+      row_of(summary.truth[first], first_error),
+      row_of(summary.truth[second], second_error),
+    )
+    and every line in 0..summary.truth.size {
+      has_number(summary, line, number) == (line == first or line == second)
+    }
+}
+
+spec fn is_planted(summary: Summary, number: Int, request: Request) -> Bool {
+  any first in 0..summary.truth.size {
+    any second in 0..summary.truth.size { is_planted_on(summary, number, request, first, second) }
+  }
+}
+
+spec fn is_number_of(requests: [Request], at: Int, number: Int) -> Bool {
+  0 <= at < requests.size and 0 <= number - first_number_of(requests, at) < requests[at].times
+}
+
+spec fn is_request_planted(summary: Summary, requests: [Request], at: Int) -> Bool {
+  if not 0 <= at < requests.size { return false }
+  first = first_number_of(requests, at)
+  every number in first..first + requests[at].times { is_planted(summary, number, requests[at]) }
+}
+
+pub spec fn are_all_planted(summary: Summary, requests: [Request]) -> Bool {
+  (every error in summary.errors {
+    if error is some(planted) { 1 <= planted.number <= error_count(requests) }
+  }) and every at in 0..requests.size { is_request_planted(summary, requests, at) }
+}
+
+spec fn Candidates.are_for(self, requests: [Request], truth: [Count]) -> Bool {
+  0 <= @request < requests.size
+    and @first_number == first_number_of(requests, @request)
+    and every line in @lines { is_named(truth, line, requests[@request]) }
+}
+
+// Whether each request has its candidates once, in any order.
+spec fn are_candidates_for(all: [Candidates], requests: [Request], truth: [Count]) -> Bool {
+  (every candidates in all { candidates.are_for(requests, truth) })
+    and (every at in 0..requests.size {
+      any candidates in all { candidates.request == at }
+    })
+    and all.all_distinct(candidates => candidates.request)
+}
+
+proof fn numbers_do_not_overlap(requests: [Request]) {
+  claim every i in 0..requests.size {
+    0 <= error_count(requests[..i])
+      and error_count(requests[..i]) + requests[i].times <= error_count(requests)
+  }
+
+  claim every i in 0..requests.size {
+    every j in 0..i {
+      error_count(requests[..j]) + requests[j].times <= error_count(requests[..i])
+    }
+  }
+}
+
+proof fn errors_stay_planted(
+  before: Summary,
+  after: Summary,
+  from: Int,
+  to: Int,
+  number: Int,
+  request: Request,
+) {
+  require adds_only(before, after, from, to), not (from <= number < to)
+  claim if is_planted(before, number, request) { is_planted(after, number, request) }
+
+  prove every first in 0..before.truth.size {
+    every second in 0..before.truth.size {
+      if is_planted_on(before, number, request, first, second) {
+        is_planted_on(after, number, request, first, second)
+      }
+    }
+  }
+}
+
+// Planting the request at `next` leaves the one at `done` as it was.
+proof fn requests_stay_planted(
+  before: Summary,
+  after: Summary,
+  requests: [Request],
+  next: Int,
+  done: Int,
+) {
+  require 0 <= next < requests.size, done != next, is_request_planted(before, requests, done)
+
+  spec from = first_number_of(requests, next)
+  spec to = from + requests[next].times
+
+  require adds_only(before, after, from, to)
+
+  claim is_request_planted(after, requests, done)
+
+  numbers_do_not_overlap(requests)
+  first = first_number_of(requests, done)
+  prove every number in first..first + requests[done].times {
+    is_planted(after, number, requests[done])
+  } by {
+    errors_stay_planted(before, after, from, to, number, requests[done])
+  }
+}
+
+proof fn key_has_error(summary: Summary, key: [KeyEntry], number: Int, request: Request) {
+  require summary.has_key(key), is_planted(summary, number, request)
+  claim has_error(key, number, request)
+
+  prove every i in 0..summary.truth.size {
+    every j in 0..summary.truth.size {
+      if is_planted_on(summary, number, request, i, j) { has_error(key, number, request) }
+    }
+  } by {
+    if summary.errors[i] is some(first_error) and summary.errors[j] is some(second_error) {
+      first = row_of(summary.truth[i], first_error)
+      second = row_of(summary.truth[j], second_error)
+      prove key.has(first) and key.has(second)
+      prove every row in key {
+        (row.error.number == number) == (row == first or row == second)
+      }
+    }
+  }
+}
+
+pub proof fn key_has_what_was_planted(summary: Summary, key: [KeyEntry], requests: [Request]) {
+  require summary.has_key(key), are_all_planted(summary, requests)
+  claim has_just_the_errors(key, requests)
+
+  prove every at in 0..requests.size {
+    every number in first_number_of(requests, at)
+        ..first_number_of(requests, at) + requests[at].times {
+      has_error(key, number, requests[at])
+    }
+  } by {
+    key_has_error(summary, key, number, requests[at])
+  }
+}
