@@ -3,9 +3,10 @@
 import server/scenarios { read_file }
 
 const bin_names = ["pass", "open", "short", "leakage", "speed", "crack"]
+const zone_names = ["center", "middle", "edge", "all"]
 
-// Lengths are in micrometers, and x and y are those of the die's center.
-data MappedDie { x: Int, y: Int, radius: Int, bin: Int }
+// The zone is a position in `zone_names`.
+data MappedDie { zone: Int, bin: Int }
 
 pub fn saved(name: Str) -> Text { read_file("lot/{name}") else panic("{name} is missing") }
 
@@ -19,13 +20,15 @@ fn header(lines: [Str], name: Str) -> Text {
   "{line[name.size + 2..]}"
 }
 
+fn square(length: i128) -> i128 { length * length }
+
 // Also checks that a site has a bin exactly when all four of its corners are usable.
 fn read_map(text: Str) -> List<MappedDie> {
   lines = text.lines()
   die_size = header(lines, "die_mm")
   sides = die_size.split('x').map(side => micrometers(side))
-  radius =
-    micrometers(header(lines, "diameter_mm")) / 2 - micrometers(header(lines, "edge_exclusion_mm"))
+  diameter =
+    micrometers(header(lines, "diameter_mm")) - 2 * micrometers(header(lines, "edge_exclusion_mm"))
   rows = lines[(lines.find("map:") else panic("no map")) + 1..]
   expect header(lines, "rows") == "{rows.size}"
   expect rows.all(row => header(lines, "columns") == "{row.size}")
@@ -33,31 +36,30 @@ fn read_map(text: Str) -> List<MappedDie> {
   var dies = List<MappedDie>()
   for row in -1..=rows.size {
     for column in -1..=rows[0].size {
-      x = (column - rows[0].size / 2) * sides[0]
-      y = (row - rows.size / 2) * sides[1]
+      // These are doubled, so that they compare with the usable diameter and nothing is halved.
+      x = 2 * (column - rows[0].size / 2) * sides[0]
+      y = 2 * (row - rows.size / 2) * sides[1]
       is_whole = [(-1, -1), (-1, 1), (1, -1), (1, 1)].all(((dx, dy)) => {
-        (2 * x + dx * sides[0]).pow(2) + (2 * y + dy * sides[1]).pow(2) <= (2 * radius).pow(2)
+        square(x + dx * sides[0]) + square(y + dy * sides[1]) <= square(diameter)
       })
 
       mark = rows.get(row)?.get(column) else '.'
       expect if is_whole { mark is '1'..='6' } else { mark == '.' }
-      if is_whole { dies.push(MappedDie { x, y, radius, bin: Int(mark - '0') }) }
+      if is_whole {
+        thirds = (9 * (x * x + y * y)).isqrt() / diameter
+        dies.push(MappedDie { zone: thirds, bin: Int(mark - '0') })
+      }
     }
   }
 
   dies
 }
 
-fn MappedDie.zone(self) -> Text {
-  thirds = (9 * (@x * @x + @y * @y)).isqrt() / @radius
-  ["center", "middle", "edge"][thirds]
-}
-
 fn summary_rows(wafer: Str, dies: [MappedDie]) -> Text {
   var rows = ""
-  for zone in ["center", "middle", "edge", "all"] {
+  for ring, zone in zone_names {
     for i, name in bin_names {
-      count = dies.count(die => die.bin == i + 1 and (zone == "all" or die.zone() == zone))
+      count = dies.count(die => die.bin == i + 1 and (zone == "all" or die.zone == ring))
       rows.add("{wafer},{zone},{i + 1},{name},{count}\n")
     }
   }

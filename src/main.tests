@@ -1,4 +1,5 @@
 // These tests run the real main on a simulated machine.
+import random
 import server/scenarios {
   CommandResult, check_all_or_nothing, check_concurrent, read_file, run_command, write_file,
 }
@@ -87,14 +88,49 @@ test "two runs into one folder don't mix their lots" with scenarios {
   )
 }
 
-type DieSide = Int where 5 <= it <= 50
 type Few = Int where 1 <= it <= 3
+type Dozen = Int where 1 <= it <= 12
+type DiesAcross = Int where 2 <= it <= 24
+type Power = Int where 1 <= it <= 8
 
-data Order { width: DieSide, height: DieSide, margin: Few, wafers: Few, preset: Preset, seed: u64 }
+// A lot of any size from 10 micrometers to nearly a kilometer across, with a bounded number of
+// dies. The seed gives each length its odd micrometers, since drawn numbers lean toward round ones.
+data Order {
+  scale: Power,
+  columns: DiesAcross,
+  rows: DiesAcross,
+  has_rim: Bool,
+  wafers: Dozen,
+  preset: Preset,
+  seed: u64,
+}
+
+// In millimeters, as they're typed.
+data Lengths { diameter: Text, die: Text, edge_exclusion: Text }
+
+fn millimeters(micrometers: Int) -> Text {
+  "{micrometers / 1000}.{(micrometers % 1000).zero_pad(3)}".without_trailing_zeros()
+}
+
+fn Order.lengths(self) -> Lengths {
+  var rng = random.new(@seed)
+  unit = 10.pow(@scale)
+  usable = unit + rng.below(7 * unit)
+  rim = if @has_rim { rng.below(unit) } else { 0 }
+  sides = [@columns, @rows].map(
+    count => 1 + usable / (count + 1) + rng.below(1 + usable / (count * (count + 1)))
+  )
+  Lengths {
+    diameter: millimeters(usable + 2 * rim),
+    die: "{millimeters(sides[0])}x{millimeters(sides[1])}",
+    edge_exclusion: millimeters(rim),
+  }
+}
 
 fn Order.options(self) -> Text {
-  "--diameter 100 --die {@width}x{@height}.25 --edge-exclusion {@margin}.5 --wafers {@wafers}"
-    + " --recipe {@preset.name} --seed {@seed}"
+  lengths = @lengths()
+  "--diameter {lengths.diameter} --die {lengths.die} --edge-exclusion {lengths.edge_exclusion}"
+    + " --wafers {@wafers} --recipe {@preset.name} --seed {@seed}"
 }
 
 test "the summary is what you get by counting the saved maps" (order: Order) with scenarios {
@@ -102,6 +138,49 @@ test "the summary is what you get by counting the saved maps" (order: Order) wit
     expect forge(order.options()).exit_code == 0
     expect audit.saved("summary.csv") == audit.recount(order.wafers)
     expect audit.saved("key.csv") == "{audit.key_header}\n"
+
+    // The recount goes by each map's header, so that has to say what was ordered.
+    lengths = order.lengths()
+    for number in 1..=order.wafers {
+      expect audit.saved("wafer-{number.zero_pad(2)}.txt").lines()[..4] == [
+        "wafer: {number}",
+        "diameter_mm: {lengths.diameter}",
+        "die_mm: {lengths.die}",
+        "edge_exclusion_mm: {lengths.edge_exclusion}",
+      ]
+    }
+  })
+}
+
+// The last two have a corner exactly on the usable radius, and a center exactly between two zones.
+test "so is that of a full cassette, a lot of over a hundred, and a wafer with ties"
+    with scenarios {
+  (wafers, options) = each(
+    (25, "--diameter 300 --die 12x10"),
+    (101, "--diameter 150 --die 30x20"),
+    (2, "--diameter 450 --die 3.333x40.001 --edge-exclusion 1.5"),
+    (1, "--diameter 1000000 --die 90000x70000 --edge-exclusion 0"),
+    (1, "--diameter 56 --die 6x8"),
+    (1, "--diameter 66 --die 5x5"),
+  )
+  with_tool(() => {
+    expect forge("--wafers {wafers} --recipe ramp {options}").exit_code == 0
+    expect audit.saved("summary.csv") == audit.recount(wafers)
+  })
+}
+
+test "each recipe has README.md's numbers, and each option overrides its own" with scenarios {
+  (options, recipe) = each(
+    ("", "yield=89 drift=14 edge-loss=18 cracks=1"),
+    ("--recipe mature", "yield=97 drift=3 edge-loss=6 cracks=0"),
+    ("--recipe ramp", "yield=66 drift=40 edge-loss=20 cracks=1"),
+    ("--recipe ring", "yield=96 drift=4 edge-loss=85 cracks=0"),
+    ("--recipe scratched", "yield=96 drift=5 edge-loss=8 cracks=4"),
+    ("--yield 50.5 --drift 2 --edge-loss 7 --cracks 3", "yield=50.5 drift=2 edge-loss=7 cracks=3"),
+  )
+  with_tool(() => {
+    expect forge("--die 60x60 {options}").exit_code == 0
+    expect audit.saved("wafer-01.txt").lines().has("recipe: {recipe}")
   })
 }
 
@@ -180,7 +259,7 @@ test "an error that can't be planted is refused" with scenarios {
 test "the picture shows the same dies as the text" (order: Order) with scenarios {
   with_tool(() => {
     expect forge(order.options()).exit_code == 0
-    name = "wafer-0{order.wafers}"
+    name = "wafer-{order.wafers.zero_pad(2)}"
     rows = audit.text_rows("{name}.txt")
     expect audit.picture_rows("{name}.svg", rows[0].size, rows.size) == rows
 
