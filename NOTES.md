@@ -28,6 +28,7 @@
 - A wafer's map doesn't depend on how many wafers its lot has.
 - A planted error always changes its count, never makes it negative, and never shares a count with
   another. If they can't all be placed, the run fails, and none is skipped.
-- Requests that compete for the same counts get 100 random arrangements. So a very tight set of
-  them may be refused although some arrangement would fit.
+- "Too few counts can take this error" means that no arrangement of the errors fits. The search for
+  one has a limit, so a large set that competes for the same counts may instead be refused with
+  "gave up looking for room", whether or not it would fit.
 - Planting errors changes no map.

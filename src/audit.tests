@@ -99,7 +99,7 @@ pub fn wrong_counts(wafer_count: Int) -> List<Text> {
   found
 }
 
-fn integer(text: Str) -> Int { text.to_int() else panic("{text} isn't an integer") }
+pub fn integer(text: Str) -> Int { text.to_int() else panic("{text} isn't an integer") }
 
 // Returns the rows of a saved text map.
 pub fn text_rows(name: Str) -> List<Text> {

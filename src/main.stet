@@ -5,7 +5,7 @@ import ./geometry { DieSize, Geometry, Length, Margin, Site }
 import ./lots { Lot }
 import ./maps { Process, WaferNumber }
 import ./output
-import ./planting { NoRoom, Request }
+import ./planting { GaveUp, NoRoom, Request }
 import ./recipes { Percent, Preset, Recipe }
 import ./requests
 
@@ -63,14 +63,22 @@ fn Options.requests(self) -> List<Request> {
   })
 }
 
+fn Options.refusal(self, request: Int, reason: Literal) -> cli.Error {
+  cli.invalid(tool, "--plant {@plant[request]}: {reason}")
+}
+
 fn Options.forge(self) -> Lot {
   process = @process()
   if not process.geometry.is_whole(Site { column: 0, row: 0 }) {
     fail cli.invalid(tool, "no whole die fits within the usable radius")
   }
 
-  lots.forge(process, @wafers, @requests()) catch NoRoom(e) {
-    fail cli.invalid(tool, "--plant {@plant[e.request]}: too few counts can take this error")
+  wanted = @requests()
+  lots.forge(process, @wafers, wanted) catch e {
+    fail match e {
+      NoRoom(full) => @refusal(full.request, "too few counts can take this error")
+      GaveUp(tight) => @refusal(tight.request, "gave up looking for room for this among the others")
+    }
   }
 }
 

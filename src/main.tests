@@ -5,7 +5,10 @@ import server/scenarios {
 }
 import ./audit
 import ./bins { Bin }
+import ./counts { Count, Place }
+import ./geometry { Zone }
 import ./mistakes { Kind }
+import ./model { Pick, Wish, has_room, is_made_by }
 
 fn with_tool(scene: fn()) { scenarios.run(main, autostart: false, scene) }
 
@@ -88,7 +91,6 @@ test "two runs into one folder don't mix their lots" with scenarios {
   )
 }
 
-type Few = Int where 1 <= it <= 3
 type Dozen = Int where 1 <= it <= 12
 type DiesAcross = Int where 2 <= it <= 24
 type Power = Int where 1 <= it <= 8
@@ -184,15 +186,41 @@ test "each recipe has README.md's numbers, and each option overrides its own" wi
   })
 }
 
-data Wish { kind: Kind, is_for_lot: Bool, is_for_edge: Bool, times: Few }
+fn request_text(wish: Wish, wafer_count: Int) -> Text {
+  wafer: Text = match wish.pick {
+    :any_wafer => ""
+    :first_wafer => ",wafer=1"
+    :last_wafer => ",wafer={wafer_count}"
+    :whole_lot => ",wafer=all"
+  }
 
-fn Wish.text(self) -> Text {
-  wafer = if @is_for_lot { ",wafer=all" } else { "" }
-  zone = if @is_for_edge { ",zone=edge" } else { "" }
-  "{@kind.label}{wafer}{zone},times={@times}"
+  zone = if wish.zone is some(named) { ",zone={named.name}" } else { "" }
+  bin = if wish.bin is some(named) { ",bin={named.number}" } else { "" }
+  "{wish.kind.label}{wafer}{zone}{bin},times={wish.times}"
 }
 
-fn plant_options(wishes: [Wish]) -> Text { wishes.map(wish => "--plant {wish.text()}").join(" ") }
+fn plant_options(wishes: [Wish], wafer_count: Int) -> Text {
+  wishes.map(wish => "--plant {request_text(wish, wafer_count)}").join(" ")
+}
+
+// Reads the first five cells of a row of the summary or the key.
+fn count_in(row: [Str]) -> Count {
+  Count {
+    place: Place {
+      wafer: if row[0] == "all" { none } else { audit.integer(row[0]) },
+      zone: Zone.from_name(row[1]),
+      bin: Bin.from_name(row[3]) else panic("not a bin"),
+    },
+    dies: audit.integer(row[4]),
+  }
+}
+
+// Whether a row of the key is what was wished for. `other` is its error's second row, if any.
+fn is_wished_for(row: [Str], other: [Str], wish: Wish, wafer_count: Int) -> Bool {
+  reported = count_in(row)
+  wish.is_for(reported.place, wafer_count)
+    and is_made_by(wish.kind, audit.integer(row[5]), audit.integer(other[5]), reported.dies)
+}
 
 // Checks the key against a recount, and against what was asked for.
 fn check_key(wafer_count: Int, wishes: [Wish]) {
@@ -206,43 +234,84 @@ fn check_key(wafer_count: Int, wishes: [Wish]) {
     for _ in 0..wish.times {
       number += 1
       own = rows.filter(row => row[6] == "{number}")
-      expect own.size == if wish.kind is :misbinned | :swapped { 2 } else { 1 }
-      for row in own {
-        expect row[7] == wish.kind.label and (row[0] == "all") == wish.is_for_lot
-        expect row[0] == own[0][0] and row[1] == if wish.is_for_edge { "edge" } else { "all" }
+      expect own.size == if wish.takes_two_bins() { 2 } else { 1 }
+      expect own.all(row => row[7] == wish.kind.label and row[..2] == own[0][..2])
+
+      last = own[own.size - 1]
+      expect is_wished_for(own[0], last, wish, wafer_count)
+        or is_wished_for(last, own[0], wish, wafer_count)
+      if wish.takes_two_bins() {
+        expect own.sum(row => audit.integer(row[4])) == own.sum(row => audit.integer(row[5]))
       }
     }
   }
 
-  expect rows.all(row => (row[6].to_int() else panic("not a number")) <= number)
+  expect rows.all(row => 1 <= audit.integer(row[6]) <= number)
 }
 
-test "the key lists just the counts that differ from the maps" (order: Order, wishes: [Wish; 2])
+type Wishes = List<Wish> where 1 <= it.size <= 2
+
+test "the key has just the errors asked for, unless there's no room" (order: Order, wishes: Wishes)
     with scenarios {
   with_tool(() => {
-    result = forge("{order.options()} {plant_options(wishes)}")
+    result = forge("{order.options()} {plant_options(wishes, order.wafers)}")
     if result.exit_code == 0 {
       check_key(order.wafers, wishes)
     } else {
-      // A wafer with a few dies, or no failures, has no room for most errors.
       expect wishes.any(
-        wish => result == refusal("--plant \"{wish.text()}\": too few counts can take this error")
+        wish => result == refusal(
+          "--plant \"{request_text(wish, order.wafers)}\": too few counts can take this error"
+        )
       )
       expect read_file("lot/summary.csv") is none
+
+      // This makes the same maps, to look for room on.
+      expect forge(order.options()).exit_code == 0
     }
+
+    recounted = audit.recount(order.wafers)
+    truth = recounted.lines()[1..].map(line => count_in(line.split(',').list()))
+    expect has_room(truth, order.wafers, wishes) == (result.exit_code == 0)
+  })
+}
+
+test "an error goes in the wafer, zone and bin that are named" with scenarios {
+  wish = Wish {
+    kind: each(Kind.all),
+    pick: each(Pick.last_wafer, Pick.whole_lot),
+    zone: :edge,
+    bin: :pass,
+    times: 1,
+  }
+
+  with_tool(() => {
+    expect forge("--wafers 2 --die 20x20 {plant_options([wish], 2)}").exit_code == 0
+    check_key(2, [wish])
   })
 }
 
 test "an ordinary lot takes every kind at once, and its maps don't change" with scenarios {
-  wishes = Kind.all.map(kind => Wish { kind, is_for_lot: false, is_for_edge: false, times: 2 })
+  wishes = Kind.all.map(kind => Wish { kind, pick: :any_wafer, zone: none, bin: none, times: 2 })
   with_tool(() => {
-    expect forge("--wafers 5 {plant_options(wishes)}") == CommandResult {
+    expect forge("--wafers 5 {plant_options(wishes, 5)}") == CommandResult {
       stdout: "Saved 5 wafers of 2,155 dies, and a summary with 16 wrong counts.\n",
     }
 
     check_key(5, wishes)
     expect run_command("--out plain --wafers 5").exit_code == 0
     expect read_file("plain/wafer-05.txt") == audit.saved("wafer-05.txt")
+  })
+}
+
+// A misbinned error that takes bin 2 as its partner leaves that wafer no room for the other.
+test "errors that compete on every wafer of a cassette all fit" with scenarios {
+  with_tool(() => {
+    errors = "--plant misbinned,bin=1,times=25 --plant off-by-one,bin=2,times=25"
+    expect forge("--wafers 25 --die 30x30 --seed {each(1..=4)} {errors}").exit_code == 0
+
+    misbinned = Wish { kind: :misbinned, pick: :any_wafer, zone: none, bin: :pass, times: 1 }
+    off_by_one = Wish { ..misbinned, kind: :off_by_one, bin: :open }
+    check_key(25, List.filled(25, misbinned) + List.filled(25, off_by_one))
   })
 }
 

@@ -1,5 +1,6 @@
 // Chooses where the requested errors go.
 import random
+import ./arrangements { Need, Spot }
 import ./bins { Bin }
 import ./counts { Count, Place, has_bins_together }
 import ./geometry { Zone }
@@ -23,6 +24,9 @@ pub data Request {
 
 // `request` is a position in the list of requests.
 pub data NoRoom { request: Int }
+
+// No room was found for this request, but the search ended before it could rule that out.
+pub data GaveUp { request: Int }
 
 // Whether a place is in the wafer, zone and bin that a request names.
 spec fn Request.names(self, place: Place) -> Bool {
@@ -91,6 +95,8 @@ fn Request.allows(self, place: Place) -> Bool {
 
 data Change { line: Int, reported: Int }
 
+fn last_line(changes: [Change]) -> Int { changes[changes.size - 1].line }
+
 // Returns each way to make this mistake on a line, that touches only counts that are still true.
 fn ways_to_plant(summary: Summary, kind: Kind, line: Int) -> List<List<Change>> {
   proved require 0 <= line < summary.truth.size, can_take_errors(summary.truth)
@@ -119,8 +125,14 @@ fn ways_to_plant(summary: Summary, kind: Kind, line: Int) -> List<List<Change>> 
   ways
 }
 
-// The lines that could take a request's mistake if it were the only one.
-data Candidates { request: Int, lines: List<Int>, first_number: Int }
+// The lines that could take a request's mistake if it were the only one. Once an arrangement is
+// settled, they're just its own, and `partners` has the second line that goes with each.
+data Candidates {
+  request: Int,
+  lines: List<Int>,
+  first_number: Int,
+  partners: Map<Int, Int> = Map(),
+}
 
 // Plants one of a request's errors on a line, or returns false if there's no way to.
 fn plant_one(
@@ -128,6 +140,7 @@ fn plant_one(
   request: Request,
   number: Int,
   line: Int,
+  partner: Int?,
   edit rng: random.Rng,
 ) -> Bool {
   proved require can_take_errors(summary.truth), is_named(summary.truth, line, request)
@@ -135,7 +148,9 @@ fn plant_one(
   claim adds_only(old summary, summary, number, number + Int(result))
   claim if result { is_planted(summary, number, request) }
 
-  changes = rng.choice(ways_to_plant(summary, request.kind, line)) else return false
+  ways = ways_to_plant(summary, request.kind, line)
+    .filter(way => partner is none or partner == last_line(way))
+  changes = rng.choice(ways) else return false
   summary.misreport(line, Planted { number, kind: request.kind, reported: changes[0].reported })
   if changes.get(1) is some(change) {
     summary.misreport(change.line, Planted {
@@ -145,7 +160,7 @@ fn plant_one(
     })
   }
 
-  prove is_planted_on(summary, number, request, line, changes[changes.size - 1].line)
+  prove is_planted_on(summary, number, request, line, last_line(changes))
   true
 }
 
@@ -178,7 +193,10 @@ fn plant_request(
     line = lines.pop() else fail NoRoom { request: candidates.request }
     next = candidates.first_number + done
     spec before = summary
-    if plant_one(edit summary, request, next, line, edit rng) { done += 1 }
+    if plant_one(edit summary, request, next, line, candidates.partners.get(line), edit rng) {
+      done += 1
+    }
+
     prove every number in first..next { is_planted(summary, number, request) } by {
       errors_stay_planted(before, summary, next, next + 1, number, request)
     }
@@ -225,6 +243,42 @@ fn try_planting(
   summary
 }
 
+// Returns the spots of an arrangement that fits every request, or none if there isn't one.
+fn arrange(
+  truthful: Summary,
+  requests: [Request],
+  all_candidates: [Candidates],
+  edit rng: random.Rng,
+) -> List<Spot>? {
+  proved require can_take_errors(truthful.truth)
+  proved require are_candidates_for(all_candidates, requests, truthful.truth)
+
+  var spots = Set<Spot>()
+  for candidates in all_candidates {
+    for line in candidates.lines {
+      for way in ways_to_plant(truthful, requests[candidates.request].kind, line) {
+        spots.add(Spot { request: candidates.request, line, partner: last_line(way) })
+      }
+    }
+  }
+
+  needs = requests.map(request => Need {
+    times: request.times,
+    lines_each: if request.kind.takes_two_bins { 2 } else { 1 },
+  })
+
+  arrangements.find(spots.keys(), needs, edit rng)
+}
+
+fn Candidates.narrowed_to(self, spots: [Spot]) -> Candidates {
+  claim result.request == @request and result.first_number == @first_number
+  claim every line in result.lines { @lines.has(line) }
+
+  partners =
+    Map.of(spots.filter(spot => spot.request == @request), spot => (spot.line, spot.partner))
+  Candidates { ..self, lines: @lines.filter(line => partners.has(line)), partners }
+}
+
 const attempts = 100
 
 // Plants every requested error, with no two on one count, or else fails. They're numbered from 1,
@@ -266,5 +320,14 @@ pub fn plant(take truth: List<Count>, requests: [Request], edit rng: random.Rng)
     return try_planting(truthful, requests, all_candidates, edit rng) catch _ { continue }
   }
 
-  try_planting(truthful, requests, all_candidates, edit rng)
+  try_planting(truthful, requests, all_candidates, edit rng) catch no_room {
+    // Chance can miss every arrangement of a tight set, so search for one before refusing.
+    found = arrange(truthful, requests, all_candidates, edit rng) catch _ {
+      fail GaveUp { request: no_room.request }
+    }
+
+    spots = found else fail no_room
+    arranged = all_candidates.map(candidates => candidates.narrowed_to(spots))
+    try_planting(truthful, requests, arranged, edit rng)
+  }
 }

@@ -1,11 +1,12 @@
+import ./model { Wish, has_room }
 import ./summaries { KeyEntry }
 
 // The whole-wafer counts of one wafer.
-fn truth_of(per_bin: [Int; 6]) -> List<Count> {
+fn truth_of(per_bin: [Size; 6]) -> List<Count> {
   Bin.all.map(bin => Count { place: Place { wafer: 1, zone: none, bin }, dies: per_bin[Int(bin)] })
 }
 
-fn planted(per_bin: [Int; 6], requests: [Request], seed: u64) -> Summary {
+fn planted(per_bin: [Size; 6], requests: [Request], seed: u64) -> Summary {
   var rng = random.new(seed)
   plant(truth_of(per_bin), requests, edit rng)
 }
@@ -44,7 +45,7 @@ test "three pairs fill six bins" (seed: u64) {
 }
 
 test "a request that can't be met fails, and isn't skipped" {
-  counts = [99, 4, 3, 2, 1, 0]
+  counts: [Size; 6] = [99, 4, 3, 2, 1, 0]
   expect planted(counts, [Request { kind: :transposed }], 1) fails NoRoom { request: 0 }
   expect planted(counts, [Request { kind: :dropped, bin: :crack }], 1) fails NoRoom { request: 0 }
   expect planted(counts, [Request { kind: :swapped, times: 4 }], 1) fails NoRoom { request: 0 }
@@ -54,4 +55,67 @@ test "a request that can't be met fails, and isn't skipped" {
 
   twice = Request { kind: :doubled, bin: :open }
   expect planted(counts, [twice, twice], 1) fails NoRoom { request: 1 }
+}
+
+// The whole-wafer counts of several wafers.
+fn truth_of_lot(wafers: List<List<Size>>) -> List<Count> {
+  var truth = List<Count>()
+  for at, per_bin in wafers {
+    for bin in Bin.all {
+      truth.push(Count { place: Place { wafer: at + 1, zone: none, bin }, dies: per_bin[Int(bin)] })
+    }
+  }
+
+  truth
+}
+
+fn request_of(wish: Wish, wafer_count: WaferNumber) -> Request {
+  wafers: Wafers = match wish.pick {
+    :any_wafer => :any_one
+    :first_wafer => :numbered(1)
+    :last_wafer => :numbered(wafer_count)
+    :whole_lot => :whole_lot
+  }
+
+  Request { kind: wish.kind, wafers, zone: wish.zone, bin: wish.bin, times: wish.times }
+}
+
+// With a seed of 12, none of the random tries finds room for these.
+test "requests that barely fit aren't refused" {
+  var rng = random.new(each(0..20))
+  requests = [
+    Request { kind: :misbinned, bin: :speed, times: 2 },
+    Request { kind: :swapped, bin: :short, times: 2 },
+    Request { kind: :misbinned, bin: :pass, times: 2 },
+  ]
+  truth = truth_of_lot([[1, 11, 11, 11, 1, 0], [1, 0, 0, 1, 1, 1]])
+  expect plant(truth, requests, edit rng).key().size == 12
+}
+
+// With so few values, counts are often zero or equal, or have no digits to transpose.
+const sample_counts: [Size; 4] = [0, 1, 11, 12]
+
+type Sample = Int where 0 <= it < 4
+type Rivals = List<Wish> where it.size <= 5
+
+test "a few rival requests are refused just when no arrangement fits" (
+  samples: [[Sample; 6]; 2],
+  drawn: Rivals,
+  seed: u64,
+) {
+  truth = truth_of_lot(samples.map(wafer => wafer.map(sample => sample_counts[sample])))
+
+  // They all want these twelve counts.
+  wishes = drawn.map(wish => Wish {
+    ..wish,
+    zone: none,
+    pick: if wish.pick is :whole_lot { :any_wafer } else { wish.pick },
+  })
+
+  var rng = random.new(seed), is_planted = true
+  _ = plant(truth, wishes.map(wish => request_of(wish, 2)), edit rng) catch NoRoom(_) {
+    is_planted = false
+  }
+
+  expect is_planted == has_room(truth, 2, wishes)
 }

@@ -1,0 +1,101 @@
+// Searches for a way to fit a tight set of errors, with no two on one count.
+//
+// This only proposes. Planting is proved for any proposal, so a slip here can't make a key wrong.
+import random
+import ./bins { Bin }
+
+// Somewhere that one of a request's errors could go. `partner` is the line of its second bin, or
+// `line` again if it takes only one.
+pub data Spot { request: Int, line: Int, partner: Int }
+
+// How many errors a request needs, and how many lines each of them takes.
+pub data Need { times: Int, lines_each: Int }
+
+// The search reached its limit, so there may or may not be an arrangement.
+pub data OverLimit {}
+
+// The search can take exponential time. This much of it takes under a second.
+const usual_work_limit = 10_000_000
+
+// Spots compete only within a group of lines, which are the bins of one wafer and zone.
+fn Spot.group(self) -> Int { @line / Bin.all.size }
+
+// A bit for each line of its group that a spot takes.
+fn Spot.bits(self) -> Int {
+  (1 << (@line % Bin.all.size)) | (1 << (@partner % Bin.all.size))
+}
+
+// Returns the spots in a random order that keeps each group together.
+fn shuffled(spots: [Spot], edit rng: random.Rng) -> List<Spot> {
+  var groups = spots.group_by(spot => spot.group()).values()
+  rng.shuffle(edit groups)
+  for edit group in groups { rng.shuffle(edit group) }
+  groups.flat_map(group => group)
+}
+
+// What the spots after one have to offer: the lines that they touch, and the lines that its own
+// request's errors could go on.
+data Outlook { lines: Int, own_lines: Int }
+
+fn outlooks(spots: [Spot], request_count: Size) -> List<Outlook> {
+  var lines = Set<Int>(), own_lines = List.filled(request_count, Set<Int>())
+  var found = List<Outlook>()
+  for _, spot in reverse spots {
+    found.push(Outlook { lines: lines.size, own_lines: own_lines[spot.request].size })
+    lines.extend([spot.line, spot.partner])
+    own_lines[spot.request].add(spot.line)
+  }
+
+  found.reversed()
+}
+
+// The spots before `at` are each taken or passed over. All that matters to the rest is which of the
+// current group's lines are `taken`, and how many errors each request has `left`.
+data Position { at: Int, taken: Int, left: List<Int> }
+
+// Returns a spot for each error, or none if there's no way to fit them all.
+pub fn find(
+  unordered: [Spot],
+  needs: [Need],
+  edit rng: random.Rng,
+  work_limit: Int = usual_work_limit,
+) -> List<Spot>? {
+  spots = shuffled(unordered, edit rng)
+  ahead = outlooks(spots, needs.size)
+  var chosen = List<Spot>(), tried = Set<Position>(), work = 0
+
+  // Each position to come back to has the number of spots that had been chosen there.
+  var to_try: List<(Position, Int)> = [
+    (Position { at: 0, taken: 0, left: needs.map(need => need.times) }, 0),
+  ]
+  while to_try.pop() is some((now, chosen_count)) {
+    chosen.truncate(chosen_count)
+    var lines_needed = 0
+    for request, need in needs { lines_needed += now.left[request] * need.lines_each }
+    if lines_needed == 0 { return chosen }
+    if now.at == spots.size or tried.has(now) { continue }
+
+    work += needs.size + 10  // This is about the words of memory that a position takes.
+    if work > work_limit { fail OverLimit {} }
+    tried.add(now)
+
+    spot = spots[now.at]
+    outlook = ahead[now.at]
+    is_last_of_group = spots.get(now.at + 1)?.group() != spot.group()
+    if lines_needed <= outlook.lines and now.left[spot.request] <= outlook.own_lines {
+      taken = if is_last_of_group { 0 } else { now.taken }
+      to_try.push((Position { at: now.at + 1, taken, left: now.left }, chosen.size))
+    }
+
+    // This is pushed last, so that taking a spot is tried before passing it over.
+    if now.left[spot.request] > 0 and (now.taken & spot.bits()) == 0 {
+      var left = copy now.left
+      left[spot.request] -= 1
+      chosen.push(spot)
+      taken = if is_last_of_group { 0 } else { now.taken | spot.bits() }
+      to_try.push((Position { at: now.at + 1, taken, left }, chosen.size))
+    }
+  }
+
+  none
+}

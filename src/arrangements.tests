@@ -1,0 +1,53 @@
+type RequestNumber = Int where 0 <= it < 3
+type Group = Int where 0 <= it < 2
+type BinNumber = Int where 0 <= it < 6
+type Times = Int where 1 <= it <= 2
+
+data Drawn { request: RequestNumber, group: Group, bin: BinNumber, step: BinNumber }
+type Drawings = [Drawn; 12]
+
+// The first request takes one line, and the others take two.
+fn Drawn.spot(self) -> Spot {
+  partner = if @request == 0 { @bin } else { (@bin + 1 + @step % 5) % 6 }
+  Spot { request: @request, line: 6 * @group + @bin, partner: 6 * @group + partner }
+}
+
+fn is_arrangement(spots: [Spot], needs: [Need]) -> Bool {
+  lines = spots.flat_map(spot => Set.of([spot.line, spot.partner]).keys())
+  for request, need in needs {
+    if spots.count(spot => spot.request == request) != need.times { return false }
+  }
+
+  Set.of(lines).size == lines.size
+}
+
+// Tries every choice of `count` more spots.
+fn can_complete(chosen: List<Spot>, rest: [Spot], count: Int, needs: [Need]) -> Bool {
+  if count == 0 { return is_arrangement(chosen, needs) }
+  rest.size >= count
+    and (can_complete(chosen + [rest[0]], rest[1..], count - 1, needs)
+      or can_complete(chosen, rest[1..], count, needs))
+}
+
+test "an arrangement is found just when there is one" (
+  drawn: Drawings,
+  times: [Times; 3],
+  seed: u64,
+) {
+  spots = drawn.map(each => each.spot())
+  needs = List.filled_by(3, i => Need { times: times[i], lines_each: if i == 0 { 1 } else { 2 } })
+  var rng = random.new(seed)
+  if find(spots, needs, edit rng) is some(found) {
+    expect is_arrangement(found, needs) and found.all(spot => spots.has(spot))
+  } else {
+    expect not can_complete([], spots, times.sum(), needs)
+  }
+}
+
+test "a search that's cut short doesn't say that there's no arrangement" {
+  spots = List.filled_by(12, line => Spot { request: 0, line, partner: line })
+  needs = [Need { times: 12, lines_each: 1 }]
+  var rng = random.new(1)
+  expect find(spots, needs, edit rng, work_limit: 50) fails OverLimit {}
+  expect find(spots, needs, edit rng)?.size == 12
+}
