@@ -67,10 +67,35 @@ fn neighbors(site: Site) -> [Site; 4] {
   ]
 }
 
+spec fn share_a_side(a: Site, b: Site) -> Bool {
+  (a.row == b.row and (a.column == b.column - 1 or a.column == b.column + 1))
+    or (a.column == b.column and (a.row == b.row - 1 or a.row == b.row + 1))
+}
+
+// Whether each site but the first shares a side with an earlier one, so that they're all joined.
+spec fn is_unbroken(sites: [Site]) -> Bool {
+  every i in 1..sites.size {
+    any j in 0..i { share_a_side(sites[j], sites[i]) }
+  }
+}
+
+proof fn stays_unbroken(sites: [Site], tip: Site, next: Site) {
+  require is_unbroken(sites), sites.has(tip), share_a_side(tip, next)
+  claim is_unbroken(sites + [next])
+}
+
+// Whether these are one or more whole dies, in one piece.
+pub spec fn is_trail(geometry: Geometry, trail: Set<Site>) -> Bool {
+  trail.size > 0
+    and is_unbroken(trail.keys())
+    and every site in trail { geometry.has_all_corners_inside(site) }
+}
+
 // Returns one unbroken trail of whole dies, which runs both ways from `origin` until it reaches its
 // length or the wafer's edge.
 pub fn trace(geometry: Geometry, origin: Site, edit rng: random.Rng) -> Set<Site> {
   require geometry.is_whole(origin)
+  claim result.has(origin) and is_trail(geometry, result)
 
   die_width = geometry.in_radii(2 * geometry.die.width.units)
   die_height = geometry.in_radii(2 * geometry.die.height.units)
@@ -87,14 +112,23 @@ pub fn trace(geometry: Geometry, origin: Site, edit rng: random.Rng) -> Set<Site
   // The border is moved so that `start` lies on `origin`.
   var trail = Set.of([origin]), tips: List<Site> = [origin]
   while tips.pop() is some(tip) {
+    invariant trail.has(origin) and is_trail(geometry, trail)
+    invariant every each in tips { trail.has(each) }
+
     for site in neighbors(tip) {
+      invariant trail.has(origin) and trail.has(tip) and is_trail(geometry, trail)
+      invariant every each in tips { trail.has(each) }
+
       if trail.has(site) or not geometry.is_whole(site) { continue }
       offset = Site { column: site.column - origin.column, row: site.row - origin.row }
       x = F64(offset.column) * die_width
       y = F64(offset.row) * die_height
       on_border = Site { column: start.column + offset.column, row: start.row + offset.row }
       if x * x + y * y <= reach * reach and border.crosses(on_border) {
+        proof stays_unbroken(trail.keys(), tip, site)
+        spec before = trail.keys()
         trail.add(site)
+        prove trail.keys() == before + [site]
         tips.push(site)
       }
     }

@@ -32,9 +32,19 @@ fn center_of(geometry: Geometry, site: Site) -> Point {
   Point { x: geometry.in_radii(x), y: geometry.in_radii(y) }
 }
 
+spec fn is_traced(traces: [CallOf<cracks.trace>], site: Site) -> Bool {
+  any call in traces { call.result is some(trail) and trail.has(site) }
+}
+
 fn Process.cracked_sites(self, number: WaferNumber, sites: [Site]) -> Set<Site> {
+  claim cracks.trace.calls.size == if sites.is_empty() { 0 } else { @recipe.cracks }
+  claim every site: Site { result.has(site) == is_traced(cracks.trace.calls, site) }
+
   var rng = @rng(:cracks(number)), cracked = Set<Site>()
-  for _ in 0..@recipe.cracks {
+  for done in 0..@recipe.cracks {
+    invariant cracks.trace.calls.size == done and (done == 0 or not sites.is_empty())
+    invariant every site: Site { cracked.has(site) == is_traced(cracks.trace.calls, site) }
+
     origin = rng.choice(sites) else break
     cracked.add_all(cracks.trace(@geometry, origin, edit rng))
   }
@@ -59,6 +69,12 @@ pub fn Process.probe(self, number: WaferNumber) -> WaferMap {
   claim result.number == number
   claim @is_covered_by(result.dies)
   claim every die in result.dies { @geometry.is_in_zone(die.site, die.zone) }
+
+  // A wafer gets as many cracks as its recipe says, and the dies on them are the cracked ones.
+  claim result.dies.is_empty() or cracks.trace.calls.size == @recipe.cracks
+  claim every die in result.dies {
+    (die.bin is :crack) == is_traced(cracks.trace.calls, die.site)
+  }
 
   var lot_rng = @rng(:gradient), rng = @rng(:dies(number))
   gradient = Gradient.new(@recipe, number, edit lot_rng)

@@ -31,3 +31,66 @@ test "a crack fails some dies, and leaves the others as they were" (seed: u64) {
   expect cracked.dies.any(die => die.bin is :crack)
   for i, die in cracked.dies { expect die.bin is :crack or die == uncracked.dies[i] }
 }
+
+type CrackCount = Int where 0 <= it <= 8
+
+fn cracked_dies(map: WaferMap) -> List<Site> {
+  map.dies.filter(die => die.bin is :crack).map(die => die.site)
+}
+
+// Returns the pieces that these sites make, when those that share a side are joined.
+fn pieces_of(sites: [Site]) -> List<Set<Site>> {
+  var pieces = List<Set<Site>>()
+  for site in sites {
+    around = [(0, 1), (1, 0), (0, -1), (-1, 0)].map(((right, down)) => Site {
+      column: site.column + i32(right),
+      row: site.row + i32(down),
+    })
+
+    var joined = Set.of([site])
+    for piece in pieces.filter(each => around.any(next => each.has(next))) { joined.add_all(piece) }
+    pieces.retain(each => not around.any(next => each.has(next)))
+    pieces.push(joined)
+  }
+
+  pieces
+}
+
+test "one more crack changes only the dies of one trail" (
+  seed: u64,
+  preset: Preset,
+  count: CrackCount,
+  number: WaferNumber,
+) {
+  before = process_of(Recipe { ..preset.recipe(), cracks: count }, seed).probe(number)
+  after = process_of(Recipe { ..preset.recipe(), cracks: count + 1 }, seed).probe(number)
+  var changed = List<Site>()
+  for i, die in after.dies {
+    expect die.bin is :crack or die == before.dies[i]
+    if die != before.dies[i] { changed.push(die.site) }
+  }
+
+  // The new crack may cross the others, but it's in one piece.
+  pieces = pieces_of(cracked_dies(after))
+  expect 1 <= pieces.size <= count + 1
+  expect pieces.any(piece => changed.all(site => piece.has(site)))
+}
+
+// Cracks may cross, so only some wafers show them all apart.
+test "a wafer shows as many separate cracks as its recipe says, at most" {
+  count = each(1..=4)
+  geometry = Geometry { diameter: 100, die: DieSize { width: 2, height: 2 }, edge_exclusion: 2 }
+  process = Process {
+    geometry,
+    recipe: Recipe { ..Preset.perfect.recipe(), cracks: count },
+    seed: 1,
+  }
+
+  pieces = List.filled_by(30, i => pieces_of(cracked_dies(process.probe(i + 1))).size)
+  expect pieces.max() == count
+}
+
+test "each wafer has cracks of its own" {
+  process = process_of(Preset.scratched.recipe(), u64(each(0..20)))
+  expect cracked_dies(process.probe(1)) != cracked_dies(process.probe(2))
+}
