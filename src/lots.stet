@@ -8,6 +8,8 @@ pub data Lot { process: Process, maps: List<WaferMap>, summary: List<Count>, key
 
 // This reads no clock, file or outside randomness, so its arguments decide the whole lot.
 pub fn forge(process: Process, wafer_count: WaferNumber, requests: [Request]) -> Lot uses nothing {
+  claim if requests.is_empty() { succeeds }
+
   // Each map has each whole die once, and nothing else.
   claim if succeeds {
     result.process == process and result.maps.size == wafer_count

@@ -3,7 +3,7 @@ import ./bins { Bin }
 import ./geometry { short_text }
 import ./maps { Process, WaferMap }
 
-pub fn render(process: Process, map: WaferMap) -> Text {
+pub fn render(process: Process, map: WaferMap) -> Text uses nothing {
   geometry = process.geometry
   center_column = Int(geometry.last_column())
   center_row = Int(geometry.last_row())

@@ -1,5 +1,5 @@
 import ./geometry { DieSize }
-import ./recipes { Preset }
+import ./recipes { Percent, Preset }
 
 fn process_of(recipe: Recipe, seed: u64) -> Process {
   geometry = Geometry { diameter: 100, die: DieSize { width: 6, height: 4 }, edge_exclusion: 2 }
@@ -21,6 +21,17 @@ test "another seed or another wafer has another map" (seed: u32) {
 test "raising the yield fails no die that passed" (seed: u64) {
   low = process_of(Preset.ramp.recipe(), seed).probe(1)
   high = process_of(Recipe { ..Preset.ramp.recipe(), base_yield: 80.0 }, seed).probe(1)
+  for i, die in high.dies { expect die.bin is :pass or die == low.dies[i] }
+}
+
+test "nor does raising any recipe's yield by any amount" (
+  seed: u64,
+  preset: Preset,
+  a: Percent,
+  b: Percent,
+) {
+  low = process_of(Recipe { ..preset.recipe(), base_yield: min(a, b) }, seed).probe(1)
+  high = process_of(Recipe { ..preset.recipe(), base_yield: max(a, b) }, seed).probe(1)
   for i, die in high.dies { expect die.bin is :pass or die == low.dies[i] }
 }
 

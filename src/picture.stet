@@ -127,7 +127,7 @@ fn legend(process: Process, map: WaferMap) -> Html {
     """
 }
 
-pub fn render(process: Process, map: WaferMap) -> Text {
+pub fn render(process: Process, map: WaferMap) -> Text uses nothing {
   require not map.dies.is_empty()
 
   svg: Html = """

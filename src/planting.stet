@@ -211,6 +211,7 @@ fn try_planting(
 ) -> Summary {
   proved require can_take_errors(truthful.truth), every error in truthful.errors { error is none }
   proved require are_candidates_for(all_candidates, requests, truthful.truth)
+  claim if all_candidates.is_empty() { succeeds }
   claim if succeeds {
     result.truth == truthful.truth and are_all_planted(result, requests)
   }
@@ -285,6 +286,7 @@ const attempts = 100
 // in the order of the requests.
 pub fn plant(take truth: List<Count>, requests: [Request], edit rng: random.Rng) -> Summary {
   proved require can_take_errors(truth)
+  claim if requests.is_empty() { succeeds }
   claim if succeeds { result.truth == truth and are_all_planted(result, requests) }
 
   truthful = Summary.new(truth)

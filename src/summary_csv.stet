@@ -14,14 +14,14 @@ fn place_cells(place: Place) -> List<Text> {
   ]
 }
 
-pub fn summary(counts: [Count]) -> Text {
+pub fn summary(counts: [Count]) -> Text uses nothing {
   var out = csv.Writer.for_programs(',', line_ending: :lf)
   out.write_row(place_columns + ["count"])
   for count in counts { out.write_row(place_cells(count.place) + ["{count.dies}"]) }
   out.take_text()
 }
 
-pub fn key(entries: [KeyEntry]) -> Text {
+pub fn key(entries: [KeyEntry]) -> Text uses nothing {
   var out = csv.Writer.for_programs(',', line_ending: :lf)
   out.write_row(place_columns + ["reported_count", "true_count", "error", "kind"])
   for entry in entries {
