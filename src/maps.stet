@@ -43,7 +43,6 @@ fn Process.cracked_sites(self, number: WaferNumber, sites: [Site]) -> Set<Site> 
   var rng = @rng(:cracks(number)), cracked = Set<Site>()
   for done in 0..@recipe.cracks {
     invariant cracks.trace.calls.size == done and (done == 0 or not sites.is_empty())
-    invariant every site: Site { cracked.has(site) == is_traced(cracks.trace.calls, site) }
 
     origin = rng.choice(sites) else break
     cracked.add_all(cracks.trace(@geometry, origin, edit rng))

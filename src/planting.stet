@@ -217,9 +217,7 @@ fn try_planting(
   }
 
   var summary = copy truthful
-  proof numbers_do_not_overlap(requests)
   for at, candidates in all_candidates {
-    invariant summary.truth == truthful.truth
     invariant every error in summary.errors {
       if error is some(planted) {
         any earlier in all_candidates[..at] {
@@ -299,8 +297,6 @@ pub fn plant(take truth: List<Count>, requests: [Request], edit rng: random.Rng)
 
     var lines = List<Int>()
     for line, count in truthful.truth {
-      invariant every each in lines { is_named(truthful.truth, each, request) }
-
       if request.allows(count.place)
           and not ways_to_plant(truthful, request.kind, line).is_empty() {
         lines.push(line)
@@ -314,10 +310,7 @@ pub fn plant(take truth: List<Count>, requests: [Request], edit rng: random.Rng)
 
   // One request can take the only count that suits another. So those with the fewest lines to spare
   // choose first, and if one is still left out, they all choose again.
-  spec unsorted = all_candidates
   all_candidates.sort_by(candidates => candidates.lines.size - requests[candidates.request].times)
-  proof permutation_distinct(all_candidates, unsorted, candidates => candidates.request)
-  prove every at in 0..requests.size { all_candidates.has(unsorted[at]) }
   for _ in 1..attempts {
     return try_planting(truthful, requests, all_candidates, edit rng) catch _ { continue }
   }

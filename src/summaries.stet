@@ -83,12 +83,6 @@ pub fn Summary.key(self) -> List<KeyEntry> {
       any line in 0..i { @has_on_line(line, entry) }
     }
 
-    invariant every line in 0..i {
-      @errors[line] is none or any entry in key { @has_on_line(line, entry) }
-    }
-
-    invariant if has_no_place_twice(@truth) { lists_no_place_twice(key) }
-
     if @errors[i] is some(error) {
       key.push(KeyEntry { place: count.place, true_count: count.dies, error })
     }

@@ -114,19 +114,6 @@ spec fn are_candidates_for(all: [Candidates], requests: [Request], truth: [Count
     and all.all_distinct(candidates => candidates.request)
 }
 
-proof fn numbers_do_not_overlap(requests: [Request]) {
-  claim every i in 0..requests.size {
-    0 <= error_count(requests[..i])
-      and error_count(requests[..i]) + requests[i].times <= error_count(requests)
-  }
-
-  claim every i in 0..requests.size {
-    every j in 0..i {
-      error_count(requests[..j]) + requests[j].times <= error_count(requests[..i])
-    }
-  }
-}
-
 proof fn errors_stay_planted(
   before: Summary,
   after: Summary,
@@ -137,14 +124,6 @@ proof fn errors_stay_planted(
 ) {
   require adds_only(before, after, from, to), not (from <= number < to)
   claim if is_planted(before, number, request) { is_planted(after, number, request) }
-
-  prove every first in 0..before.truth.size {
-    every second in 0..before.truth.size {
-      if is_planted_on(before, number, request, first, second) {
-        is_planted_on(after, number, request, first, second)
-      }
-    }
-  }
 }
 
 // Planting the request at `next` leaves the one at `done` as it was.
@@ -164,7 +143,6 @@ proof fn requests_stay_planted(
 
   claim is_request_planted(after, requests, done)
 
-  numbers_do_not_overlap(requests)
   first = first_number_of(requests, done)
   prove every number in first..first + requests[done].times {
     is_planted(after, number, requests[done])
@@ -177,6 +155,7 @@ proof fn key_has_error(summary: Summary, key: [KeyEntry], number: Int, request: 
   require summary.has_key(key), is_planted(summary, number, request)
   claim has_error(key, number, request)
 
+  // The error's lines are rows of the key, and no other row has its number.
   prove every i in 0..summary.truth.size {
     every j in 0..summary.truth.size {
       if is_planted_on(summary, number, request, i, j) { has_error(key, number, request) }
