@@ -36,8 +36,15 @@ spec fn is_traced(traces: [CallOf<cracks.trace>], site: Site) -> Bool {
   any call in traces { call.result is some(trail) and trail.has(site) }
 }
 
+spec fn are_trails(traces: [CallOf<cracks.trace>], geometry: Geometry) -> Bool {
+  every call in traces {
+    call.result is some(trail) and cracks.is_trail(geometry, trail)
+  }
+}
+
 fn Process.cracked_sites(self, number: WaferNumber, sites: [Site]) -> Set<Site> {
   claim cracks.trace.calls.size == if sites.is_empty() { 0 } else { @recipe.cracks }
+  claim are_trails(cracks.trace.calls, @geometry)
   claim every site: Site { result.has(site) == is_traced(cracks.trace.calls, site) }
 
   var rng = @rng(:cracks(number)), cracked = Set<Site>()
@@ -71,6 +78,7 @@ pub fn Process.probe(self, number: WaferNumber) -> WaferMap {
 
   // A wafer gets as many cracks as its recipe says, and the dies on them are the cracked ones.
   claim result.dies.is_empty() or cracks.trace.calls.size == @recipe.cracks
+  claim are_trails(cracks.trace.calls, @geometry)
   claim every die in result.dies {
     (die.bin is :crack) == is_traced(cracks.trace.calls, die.site)
   }
