@@ -315,6 +315,24 @@ test "errors that compete on every wafer of a cassette all fit" with scenarios {
   })
 }
 
+// These take 95 of the 150 counts, and fit as long as no second bin is bin 1 or bin 2.
+test "errors that share out a bin fit beside ones that could go anywhere" with scenarios {
+  with_tool(() => {
+    errors = "--plant doubled,bin=1,times=12 --plant dropped,bin=1,times=13"
+      + " --plant misbinned,bin=2,times=25 --plant swapped,times=10"
+    expect forge("--wafers 25 --die 12x10 --seed {each(1..=4)} {errors}").stderr == ""
+
+    doubled = Wish { kind: :doubled, pick: :any_wafer, zone: none, bin: :pass, times: 1 }
+    check_key(
+      25,
+      List.filled(12, doubled)
+        + List.filled(13, Wish { ..doubled, kind: :dropped })
+        + List.filled(25, Wish { ..doubled, kind: :misbinned, bin: :open })
+        + List.filled(10, Wish { ..doubled, kind: :swapped, bin: none }),
+    )
+  })
+}
+
 test "an error that can't be planted is refused" with scenarios {
   with_tool(() => {
     expect forge("--plant dropped,wafer=2") == refusal(
