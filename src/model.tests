@@ -1,5 +1,6 @@
 // A plain model of requests for errors, written from README.md. It tries every arrangement, and
 // calls none of the program's code.
+import random
 import ./bins { Bin }
 import ./counts { Count, Place }
 import ./geometry { Zone }
@@ -81,6 +82,32 @@ pub fn has_room(truth: [Count], wafer_count: Int, wishes: [Wish]) -> Bool {
   }
 
   false
+}
+
+data Laying { wish: Int, lines: List<Int> }
+
+// Lays errors on the counts in a random order until no more fit, and returns how many each wish got.
+// A pair never takes two bins that are named, which leaves more errors competing for those.
+pub fn fill(truth: [Count], wafer_count: Int, wishes: [Wish], edit rng: random.Rng) -> List<Int> {
+  var layings = List<Laying>()
+  for at, wish in wishes {
+    for line in 0..truth.size {
+      for lines in wish.ways_from(line, truth, wafer_count) {
+        named = lines.count(each => wishes.any(other => other.bin == truth[each].place.bin))
+        if named <= 1 { layings.push(Laying { wish: at, lines }) }
+      }
+    }
+  }
+
+  rng.shuffle(edit layings)
+  var taken = Set<Int>(), times = List.filled(wishes.size, 0)
+  for laying in layings {
+    if laying.lines.any(line => taken.has(line)) { continue }
+    taken.extend(laying.lines)
+    times[laying.wish] += 1
+  }
+
+  times
 }
 
 // Whether this kind of error reports a count so. `other` is that of the second bin, if any.

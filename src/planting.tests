@@ -1,4 +1,4 @@
-import ./model { Wish, has_room }
+import ./model { Pick, Wish, fill, has_room }
 import ./summaries { KeyEntry }
 
 // The whole-wafer counts of one wafer.
@@ -118,4 +118,38 @@ test "a few rival requests are refused just when no arrangement fits" (
   }
 
   expect is_planted == has_room(truth, 2, wishes)
+}
+
+type WaferCount = Int where 13 <= it <= 50
+type WishCount = Int where 2 <= it <= 8
+
+// The seed draws the wishes, since drawn values lean toward a few that seldom compete.
+fn rival_wishes(count: WishCount, edit rng: random.Rng) -> List<Wish> {
+  List.filled_by(count, _ => Wish {
+    kind: Kind.all[rng.below(Kind.all.size)],
+    pick: if rng.chance(0.1) { Pick.last_wafer } else { Pick.any_wafer },
+    zone: none,
+    bin: if rng.chance(0.1) { none } else { Bin.all[rng.below(4)] },
+    times: 1,
+  })
+}
+
+// These lots are too large to try every arrangement, so the errors are made from a known one.
+test "errors that are known to fit a large lot are planted" (
+  wafer_count: WaferCount,
+  wish_count: WishCount,
+  seed: u64,
+) {
+  var rng = random.new(seed)
+  truth =
+    truth_of_lot(List.filled_by(wafer_count, _ => List.filled_by(6, _ => Size(rng.below(24)))))
+  wishes = rival_wishes(wish_count, edit rng)
+  var requests = List<Request>()
+  for at, times in fill(truth, wafer_count, wishes, edit rng) {
+    if times > 0 {
+      requests.push(Request { ..request_of(wishes[at], wafer_count), times })
+    }
+  }
+
+  expect plant(truth, requests, edit rng) succeeds
 }
