@@ -14,7 +14,7 @@ pub data Need { times: Int, lines_each: Int }
 // The search reached its limit, so there may or may not be an arrangement.
 pub data OverLimit {}
 
-// The search can take exponential time. This much of it takes under a second.
+// Neither a search nor a jostle is sure to end soon. This much of each takes under a second.
 const usual_work_limit = 10_000_000
 
 // Spots compete only within a group of lines, which are the bins of one wafer and zone.
@@ -53,13 +53,9 @@ fn outlooks(spots: [Spot], request_count: Size) -> List<Outlook> {
 // current group's lines are `taken`, and how many errors each request has `left`.
 data Position { at: Int, taken: Int, left: List<Int> }
 
-// Returns a spot for each error, or none if there's no way to fit them all.
-pub fn find(
-  unordered: [Spot],
-  needs: [Need],
-  edit rng: random.Rng,
-  work_limit: Int = usual_work_limit,
-) -> List<Spot>? {
+// Tries each arrangement in turn, so it can tell that there's none. But it undoes its latest choice
+// first, so in a large lot it may never get back to a bad early one.
+fn search(unordered: [Spot], needs: [Need], edit rng: random.Rng, work_limit: Int) -> List<Spot>? {
   spots = shuffled(unordered, edit rng)
   ahead = outlooks(spots, needs.size)
   var chosen = List<Spot>(), tried = Set<Position>(), work = 0
@@ -98,4 +94,52 @@ pub fn find(
   }
 
   none
+}
+
+// Lets each error that has no spot yet push another out of its way, until all have one. That soon
+// fits a large lot, but it can't tell that there's no arrangement.
+fn jostle(spots: [Spot], needs: [Need], edit rng: random.Rng, work_limit: Int) -> List<Spot> {
+  var choices = List.filled(needs.size, List<Spot>()), waiting = List<Int>()
+  for spot in spots { choices[spot.request].push(spot) }
+  for request, need in needs { waiting.grow_by(need.times, request) }
+
+  var holders = Map<Int, Spot>(), work = 0
+  while not waiting.is_empty() {
+    work += 1
+    if work > work_limit { fail OverLimit {} }
+    at = rng.below(waiting.size)
+    own = choices[waiting[at]]
+    spot = rng.choice(own) else panic("each request has a spot")
+
+    // Pushing two out is a step back, so an error does that only about once in trying all its
+    // spots.
+    is_blocked_twice = holders.get(spot.line) is some(first)
+      and holders.get(spot.partner) is some(second)
+      and first != second
+    if is_blocked_twice and rng.below(own.size) > 0 { continue }
+
+    _ = waiting.swap_remove(at)
+    for line in [spot.line, spot.partner] {
+      holder = holders.swap_remove(line) else continue
+      _ = holders.swap_remove(holder.line)
+      _ = holders.swap_remove(holder.partner)
+      waiting.push(holder.request)
+    }
+
+    holders[spot.line] = spot
+    holders[spot.partner] = spot
+  }
+
+  Set.of(holders.values()).keys()
+}
+
+// Returns a spot for each error, or none if there's no way to fit them all. Each request has to
+// have at least one spot.
+pub fn find(
+  spots: [Spot],
+  needs: [Need],
+  edit rng: random.Rng,
+  work_limit: Int = usual_work_limit,
+) -> List<Spot>? {
+  search(spots, needs, edit rng, work_limit) catch _ { jostle(spots, needs, edit rng, work_limit) }
 }

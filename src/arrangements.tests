@@ -12,6 +12,10 @@ fn Drawn.spot(self) -> Spot {
   Spot { request: @request, line: 6 * @group + @bin, partner: 6 * @group + partner }
 }
 
+fn needs_of(times: [Times; 3]) -> List<Need> {
+  List.filled_by(3, i => Need { times: times[i], lines_each: if i == 0 { 1 } else { 2 } })
+}
+
 fn is_arrangement(spots: [Spot], needs: [Need]) -> Bool {
   lines = spots.flat_map(spot => Set.of([spot.line, spot.partner]).keys())
   for request, need in needs {
@@ -35,7 +39,7 @@ test "an arrangement is found just when there is one" (
   seed: u64,
 ) {
   spots = drawn.map(each => each.spot())
-  needs = List.filled_by(3, i => Need { times: times[i], lines_each: if i == 0 { 1 } else { 2 } })
+  needs = needs_of(times)
   var rng = random.new(seed)
   if find(spots, needs, edit rng) is some(found) {
     expect is_arrangement(found, needs) and found.all(spot => spots.has(spot))
@@ -48,6 +52,24 @@ test "a search that's cut short doesn't say that there's no arrangement" {
   spots = List.filled_by(12, line => Spot { request: 0, line, partner: line })
   needs = [Need { times: 12, lines_each: 1 }]
   var rng = random.new(1)
-  expect find(spots, needs, edit rng, work_limit: 50) fails OverLimit {}
+  expect search(spots, needs, edit rng, 50) fails OverLimit {}
+  expect find(spots, needs, edit rng, work_limit: 11) fails OverLimit {}
   expect find(spots, needs, edit rng)?.size == 12
+}
+
+test "jostling ends in an arrangement if there is one, and otherwise at its limit" (
+  drawn: Drawings,
+  times: [Times; 3],
+  seed: u64,
+) {
+  // The requests take turns, so that each has a spot.
+  spots = List.filled_by(drawn.size, i => Drawn { ..drawn[i], request: i % 3 }.spot())
+  needs = needs_of(times)
+  var rng = random.new(seed)
+  found = jostle(spots, needs, edit rng, 20_000) catch _ {
+    expect not can_complete([], spots, times.sum(), needs)
+    return
+  }
+
+  expect is_arrangement(found, needs) and found.all(spot => spots.has(spot))
 }

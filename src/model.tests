@@ -86,8 +86,8 @@ pub fn has_room(truth: [Count], wafer_count: Int, wishes: [Wish]) -> Bool {
 
 data Laying { wish: Int, lines: List<Int> }
 
-// Lays errors on the counts in a random order until no more fit, and returns how many each wish got.
-// A pair never takes two bins that are named, which leaves more errors competing for those.
+// Lays errors on the counts in a random order until no more fit, and returns how many each wish
+// got. A pair never takes two bins that are named, which leaves more errors competing for those.
 pub fn fill(truth: [Count], wafer_count: Int, wishes: [Wish], edit rng: random.Rng) -> List<Int> {
   var layings = List<Laying>()
   for at, wish in wishes {
