@@ -343,6 +343,16 @@ test "an error that can't be planted is refused" with scenarios {
   })
 }
 
+// The first two fit, though seldom by chance. The last two want the same count of the lot's totals.
+test "a refusal names an error that's in the conflict" with scenarios {
+  with_tool(() => {
+    errors = "--plant misbinned,bin=2,times=25 --plant off-by-one,bin=3,times=25"
+      + " --plant doubled,wafer=all,bin=1 --plant dropped,wafer=all,bin=1"
+    expect forge("--wafers 25 --die 12x10 {errors}")
+      == refusal("--plant \"dropped,wafer=all,bin=1\": too few counts can take this error")
+  })
+}
+
 test "the picture shows the same dies as the text" (order: Order) with scenarios {
   with_tool(() => {
     expect forge(order.options()).exit_code == 0
