@@ -84,6 +84,18 @@ pub fn has_room(truth: [Count], wafer_count: Int, wishes: [Wish]) -> Bool {
   false
 }
 
+// Whether some of the other wishes fit by themselves, but not along with this one.
+pub fn is_in_conflict(truth: [Count], wafer_count: Int, wishes: [Wish], at: Int) -> Bool {
+  var sets: List<List<Wish>> = [[]]
+  for i, wish in wishes {
+    if i != at { sets.append(sets.map(set => set + [wish])) }
+  }
+
+  sets.any(
+    set => has_room(truth, wafer_count, set) and not has_room(truth, wafer_count, set + [wishes[at]])
+  )
+}
+
 data Laying { wish: Int, lines: List<Int> }
 
 // Lays errors on the counts in a random order until no more fit, and returns how many each wish

@@ -1,4 +1,4 @@
-import ./model { Pick, Wish, fill, has_room }
+import ./model { Pick, Wish, fill, has_room, is_in_conflict }
 import ./summaries { KeyEntry }
 
 // The whole-wafer counts of one wafer.
@@ -113,7 +113,8 @@ test "a few rival requests are refused just when no arrangement fits" (
   })
 
   var rng = random.new(seed), is_planted = true
-  _ = plant(truth, wishes.map(wish => request_of(wish, 2)), edit rng) catch NoRoom(_) {
+  _ = plant(truth, wishes.map(wish => request_of(wish, 2)), edit rng) catch NoRoom(full) {
+    expect is_in_conflict(truth, 2, wishes, full.request)
     is_planted = false
   }
 
@@ -152,4 +153,16 @@ test "errors that are known to fit a large lot are planted" (
   }
 
   expect plant(truth, requests, edit rng) succeeds
+}
+
+type FewWafers = Int where 1 <= it <= 2
+
+// Each of these has room by itself, so a refusal has several to choose from.
+test "the request that's refused is one that's in a conflict" (wafer_count: FewWafers, seed: u64) {
+  var rng = random.new(seed)
+  truth = truth_of_lot(List.filled(wafer_count, [91, 42, 23, 14, 15, 16]))
+  wishes = rival_wishes(5, edit rng)
+  _ = plant(truth, wishes.map(wish => request_of(wish, wafer_count)), edit rng) catch NoRoom(full) {
+    expect is_in_conflict(truth, wafer_count, wishes, full.request)
+  }
 }
