@@ -92,7 +92,8 @@ pub fn is_in_conflict(truth: [Count], wafer_count: Int, wishes: [Wish], at: Int)
   }
 
   sets.any(
-    set => has_room(truth, wafer_count, set) and not has_room(truth, wafer_count, set + [wishes[at]])
+    set => has_room(truth, wafer_count, set)
+      and not has_room(truth, wafer_count, set + [wishes[at]])
   )
 }
 

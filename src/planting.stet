@@ -22,11 +22,15 @@ pub data Request {
   times: Times = 1,
 }
 
-// `request` is a position in the list of requests.
+// `request` is a position in the list of requests. It doesn't fit, by itself or with those before
+// it.
 pub data NoRoom { request: Int }
 
 // No room was found for this request, but the search ended before it could rule that out.
 pub data GaveUp { request: Int }
+
+// One try ran out of lines. Chance decides where that happens, so this blames no request.
+data Stuck {}
 
 // Whether a place is in the wafer, zone and bin that a request names.
 spec fn Request.names(self, place: Place) -> Bool {
@@ -190,7 +194,7 @@ fn plant_request(
     invariant every line in lines { is_named(summary.truth, line, request) }
     invariant every number in first..first + done { is_planted(summary, number, request) }
 
-    line = lines.pop() else fail NoRoom { request: candidates.request }
+    line = lines.pop() else fail Stuck {}
     next = candidates.first_number + done
     spec before = summary
     if plant_one(edit summary, request, next, line, candidates.partners.get(line), edit rng) {
@@ -242,13 +246,25 @@ fn try_planting(
   summary
 }
 
-// Returns the spots of an arrangement that fits every request, or none if there isn't one.
+// Returns the spots of an arrangement of the first `count` requests, or else refuses the last of
+// them.
+fn arrange_first(count: Int, spots: [Spot], needs: [Need], edit rng: random.Rng) -> List<Spot> {
+  own = spots.filter(spot => spot.request < count)
+  found = arrangements.find(own, needs[..count], edit rng) catch _ {
+    fail GaveUp { request: count - 1 }
+  }
+
+  found else fail NoRoom { request: count - 1 }
+}
+
+// Returns the spots of an arrangement that fits every request, or else refuses the first request
+// that finds no room with those before it.
 fn arrange(
   truthful: Summary,
   requests: [Request],
   all_candidates: [Candidates],
   edit rng: random.Rng,
-) -> List<Spot>? {
+) -> List<Spot> {
   proved require can_take_errors(truthful.truth)
   proved require are_candidates_for(all_candidates, requests, truthful.truth)
 
@@ -266,7 +282,22 @@ fn arrange(
     lines_each: if request.kind.takes_two_bins { 2 } else { 1 },
   })
 
-  arrangements.find(spots.keys(), needs, edit rng)
+  arrange_first(needs.size, spots.keys(), needs, edit rng) catch e {
+    // The first `fitting` requests fit, and the first `refused` don't.
+    var fitting = 0, refused = needs.size, refusal = e
+    while refused - fitting > 1 {
+      middle = (fitting + refused) / 2
+      _ = arrange_first(middle, spots.keys(), needs, edit rng) catch earlier {
+        refused = middle
+        refusal = earlier
+        continue
+      }
+
+      fitting = middle
+    }
+
+    fail refusal
+  }
 }
 
 fn Candidates.narrowed_to(self, spots: [Spot]) -> Candidates {
@@ -311,18 +342,14 @@ pub fn plant(take truth: List<Count>, requests: [Request], edit rng: random.Rng)
   // One request can take the only count that suits another. So those with the fewest lines to spare
   // choose first, and if one is still left out, they all choose again.
   all_candidates.sort_by(candidates => candidates.lines.size - requests[candidates.request].times)
-  for _ in 1..attempts {
+  for _ in 0..attempts {
     return try_planting(truthful, requests, all_candidates, edit rng) catch _ { continue }
   }
 
-  try_planting(truthful, requests, all_candidates, edit rng) catch no_room {
-    // Chance can miss every arrangement of a tight set, so search for one before refusing.
-    found = arrange(truthful, requests, all_candidates, edit rng) catch _ {
-      fail GaveUp { request: no_room.request }
-    }
-
-    spots = found else fail no_room
-    arranged = all_candidates.map(candidates => candidates.narrowed_to(spots))
-    try_planting(truthful, requests, arranged, edit rng)
+  // Chance can miss every arrangement of a tight set, so search for one before refusing.
+  spots = arrange(truthful, requests, all_candidates, edit rng)
+  arranged = all_candidates.map(candidates => candidates.narrowed_to(spots))
+  try_planting(truthful, requests, arranged, edit rng) catch _ {
+    panic("an arrangement leaves each error its own lines")
   }
 }

@@ -37,13 +37,23 @@ for bin in 1 2 3 4 5 6; do
   same "bin $bin" "$count" "$(grep "^all,all,$bin," large/summary.csv | cut -d, -f5)"
 done
 
-# These two can't share 25 counts, and the other errors make too many arrangements to try. The
-# search stops by itself, and doesn't claim that there's no room.
-code=0
-"$PROGRAM" --out tight --wafers 25 --plant doubled,bin=1,times=13 --plant dropped,bin=1,times=13 \
-  --plant off-by-one,times=9 --plant misbinned,times=9 2> message || code=$?
-same "the exit code for giving up" 2 "$code"
-same "the message for giving up" \
-  'wafer-map-forge: --plant "dropped,bin=1,times=13": gave up looking for room for this among the others (see --help)' \
-  "$(cat message)"
-[ ! -e tight ]
+refused() {
+  message=$1
+  shift
+  code=0
+  "$PROGRAM" --out tight --wafers 25 "$@" 2> message || code=$?
+  same "the exit code for a refusal" 2 "$code"
+  same "the message" "wafer-map-forge: --plant $message (see --help)" "$(cat message)"
+  [ ! -e tight ]
+}
+
+# The first two can't share 25 counts, whatever comes after them.
+refused '"dropped,bin=1,times=13": too few counts can take this error' \
+  --plant doubled,bin=1,times=13 --plant dropped,bin=1,times=13 \
+  --plant off-by-one,times=9 --plant misbinned,times=9
+
+# Here the errors before them make too many arrangements to try. The search stops by itself, and
+# doesn't claim that there's no room.
+refused '"dropped,bin=1,times=13": gave up looking for room for this among the others' \
+  --plant off-by-one,times=9 --plant misbinned,times=9 \
+  --plant doubled,bin=1,times=13 --plant dropped,bin=1,times=13
