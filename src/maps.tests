@@ -105,3 +105,27 @@ test "each wafer has cracks of its own" {
   process = process_of(Preset.scratched.recipe(), u64(each(0..20)))
   expect cracked_dies(process.probe(1)) != cracked_dies(process.probe(2))
 }
+
+fn passing_share(dies: [Die]) -> F64 { F64(dies.count(die => die.bin is :pass)) / F64(dies.size) }
+
+// The dies are oblong and the rim is wide, so a gradient that's laid on to the wrong scale shows.
+test "a map has its yield at the center, and its edge loss at the usable radius all around" {
+  geometry = Geometry {
+    diameter: 100,
+    die: DieSize { width: 0.3, height: 0.2 },
+    edge_exclusion: 20,
+  }
+
+  recipe = Recipe { base_yield: 90.0, drift: 0.0, edge_loss: 60.0, cracks: 0 }
+  var center = List<Die>(), sides = List.filled(4, List<Die>())
+  for die in Process { geometry, recipe, seed: 1 }.probe(1).dies {
+    x = 0.3 * F64(die.site.column)
+    y = 0.2 * F64(die.site.row)
+    distance = (x * x + y * y).sqrt()
+    if distance < 10.0 { center.push(die) }
+    if distance > 29.0 { sides[2 * Int(x > y) + Int(x > -y)].push(die) }
+  }
+
+  expect 0.88 < passing_share(center) < 0.92
+  for side in sides { expect 0.3 < passing_share(side) < 0.43 }
+}
