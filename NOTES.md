@@ -8,7 +8,14 @@
 - **Where does the grid of dies sit?** The spec gives no offset, notch, flat or scribe width. One
   die is centered on the wafer, the wafer is a full circle, and the die size is the grid's pitch.
 - **Should a huge lot be refused?** The spec gives no limit, so there's none, and a lot is held in
-  memory until it's saved. A die size that's given in meters by mistake can exhaust memory.
+  memory until it's saved. A die size that's given in meters by mistake can exhaust memory:
+  `--die 0.006x0.005` asks for two billion dies, or about 50 GB.
+- **Should a crack have a least length?** The spec says "scratch-like". A crack can start on any die
+  and stops at the edge, so with the default options about one in 200 is a single die. A least
+  length would change the maps of seeds that teams have kept.
+- **Should `--out` fill an empty folder where it stands?** The spec doesn't say how to save. The
+  folder is replaced, so that a lot appears whole. That's why `.` and links are refused, and why a
+  shell that's inside the folder doesn't see the files until it enters it again.
 
 ## Rules that must always hold
 1. A die is on the map exactly when its farthest corner is within the usable radius. A die that's
@@ -28,7 +35,8 @@
 - A wafer's map doesn't depend on how many wafers its lot has.
 - A planted error always changes its count, never makes it negative, and never shares a count with
   another. If they can't all be placed, the run fails, and none is skipped.
-- "Too few counts can take this error" means that no arrangement of the errors fits. The search for
-  one has a limit, so a large set that competes for the same counts may instead be refused with
-  "gave up looking for room", whether or not it would fit.
+- A refusal names an error that doesn't fit by itself, or else the first that finds no room with
+  those before it. "Too few counts can take this error" means that no arrangement of them fits.
+- The search for room has a limit, and past it the message is "gave up looking for room". That's
+  nearly always a real conflict, unless the errors take almost every count of a large lot.
 - Planting errors changes no map.
