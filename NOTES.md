@@ -1,21 +1,9 @@
 # Notes
 
 ## Open questions about the spec
-- **Is a total wrong when a count under it is?** The spec says that every count is true except for
-  the planted errors, so here an error changes only the counts that the key lists, and the totals
-  above them stay true. A tool can therefore catch one by adding up the summary, as well as by
-  counting the map.
-- **Where does the grid of dies sit?** The spec gives no offset, notch, flat or scribe width. One
-  die is centered on the wafer, the wafer is a full circle, and the die size is the grid's pitch.
 - **Should a huge lot be refused?** The spec gives no limit, so there's none, and a lot is held in
   memory until it's saved. A die size that's given in meters by mistake can exhaust memory:
   `--die 0.006x0.005` asks for two billion dies, or about 50 GB.
-- **Should a crack have a least length?** The spec says "scratch-like". A crack can start on any die
-  and stops at the edge, so with the default options about one in 200 is a single die. A least
-  length would change the maps of seeds that teams have kept.
-- **Should `--out` fill an empty folder where it stands?** The spec doesn't say how to save. The
-  folder is replaced, so that a lot appears whole. That's why `.` and links are refused, and why a
-  shell that's inside the folder doesn't see the files until it enters it again.
 
 ## Rules that must always hold
 1. A die is on the map exactly when its farthest corner is within the usable radius. A die that's
@@ -28,11 +16,13 @@
 ## Other rules
 - Lengths are whole micrometers, up to a kilometer, so that corners are judged exactly. A finer or
   longer one is refused, and never rounded.
+- One die is centered on the wafer. The wafer is a full circle, and the die size is the grid's pitch.
 - A wafer with no whole die is refused.
-- A crack is an unbroken trail of at least one die. It stops at the wafer's edge, and cracks may
-  cross.
+- A crack is an unbroken trail that stops at the wafer's edge, and cracks may cross. It may be a
+  single die, because teams keep their seeds, and a least length would change their maps.
 - Raising the yield fails no die that passed, and adding a crack changes only the dies on it.
 - A wafer's map doesn't depend on how many wafers its lot has.
+- An error changes only the counts that the key lists, and the totals above it stay true.
 - A planted error always changes its count, never makes it negative, and never shares a count with
   another. If they can't all be placed, the run fails, and none is skipped.
 - A refusal names an error that doesn't fit by itself, or else the first that finds no room with
@@ -40,3 +30,5 @@
 - The search for room has a limit, and past it the message is "gave up looking for room". That's
   nearly always a real conflict, unless the errors take almost every count of a large lot.
 - Planting errors changes no map.
+- An empty `--out` folder is replaced, so that a lot appears whole. A shell that's inside it doesn't
+  see the files until it enters it again.
