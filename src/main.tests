@@ -55,6 +55,43 @@ test "options that make no sense are refused" with scenarios {
   })
 }
 
+test "too many wafers or cracks are refused, however long the number is" with scenarios {
+  huge = "9".repeat(each(7, 11, 19, 60))
+  with_tool(() => {
+    for wafers in ["10001", huge] {
+      expect forge("--wafers {wafers} --die 200x200") == refusal("--wafers must be 1 to 10000")
+    }
+
+    for cracks in ["101", huge] {
+      expect forge("--cracks {cracks}") == refusal("--cracks must be 0 to 100")
+    }
+  })
+}
+
+fn too_large(sites: Str) -> CommandResult {
+  refusal(
+    "the lot is too large: it has {sites} sites, and the limit is 100,000,000."
+      + " Lengths are in millimeters"
+  )
+}
+
+test "a lot with too many sites is refused" with scenarios {
+  (options, sites) = each(
+    ("--die 0.006x0.005", "2,881,092,201"),
+    ("--wafers 257 --die 0.47x0.47", "100,390,625"),
+    ("--wafers 10000 --diameter 1000000 --die 0.001x0.001", "9,999,879,980,360,120,010,000"),
+    ("--diameter 1000000 --edge-exclusion 0 --die 0.001x999999.999", "999,999,999"),
+  )
+  with_tool(() => { expect forge(options) == too_large(sites) })
+}
+
+test "a wafer with no whole die is refused as that, however many sites it has" with scenarios {
+  with_tool(() => {
+    expect forge("--wafers 10000 --die {each("0.001x294", "300x0.001")}")
+      == refusal("no whole die fits within the usable radius")
+  })
+}
+
 test "a wafer's map doesn't depend on the size of its lot" with scenarios {
   with_tool(() => {
     expect run_command("--out two --die 20x20 --wafers 2").exit_code == 0
