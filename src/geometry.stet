@@ -123,6 +123,18 @@ pub fn Geometry.last_row(self) -> i32 { last_index(@usable_radius(), @die.height
 
 fn last_index(radius: Int, pitch: Length) -> i32 { i32((radius / pitch.units - 1) / 2) }
 
+// How many sites a map has in a line through its center die: the most that fit across the usable
+// circle, with as many on each side of that one.
+spec fn Geometry.sites_across(self, pitch: Length) -> Int {
+  fitting = (@diameter.units - 2 * @edge_exclusion.units) / pitch.units
+  if fitting % 2 == 1 { fitting } else { max(fitting - 1, 1) }
+}
+
+// A map's columns times its rows, so a site counts even if it holds no die.
+pub spec fn Geometry.grid_size(self) -> Int {
+  @sites_across(@die.width) * @sites_across(@die.height)
+}
+
 // Reading order: by row, and then by column.
 pub spec fn Site.is_before(self, other: Site) -> Bool {
   @row < other.row or (@row == other.row and @column < other.column)
@@ -146,6 +158,8 @@ pub fn Geometry.sites(self) -> List<Site> {
     every j in 0..i { result[j].is_before(result[i]) }
   }
 
+  claim result.size <= @grid_size()
+
   last_column = @last_column()
   last_row = @last_row()
   prove every site: Site {
@@ -158,7 +172,10 @@ pub fn Geometry.sites(self) -> List<Site> {
 
   var sites = List<Site>()
   for row in -last_row..last_row + 1 {
+    invariant sites.size <= (row + last_row) * (2 * last_column + 1)
+
     for column in -last_column..last_column + 1 {
+      invariant sites.size <= (row + last_row) * (2 * last_column + 1) + column + last_column
       invariant every site in sites {
         @has_all_corners_inside(site) and site.is_before(Site { column, row })
       }

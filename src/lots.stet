@@ -6,9 +6,23 @@ import ./summaries { KeyEntry, is_listed, lists_no_place_twice }
 
 pub data Lot { process: Process, maps: List<WaferMap>, summary: List<Count>, key: List<KeyEntry> }
 
+spec fn is_within_limits(process: Process, wafer_count: Int) -> Bool {
+  wafer_count <= 10_000
+    and process.recipe.cracks <= 100
+    and wafer_count * process.geometry.grid_size() <= 100_000_000
+}
+
 // This reads no clock, file or outside randomness, so its arguments decide the whole lot.
 pub fn forge(process: Process, wafer_count: WaferNumber, requests: [Request]) -> Lot uses nothing {
   claim if requests.is_empty() { succeeds }
+
+  // A lot that's over a limit is refused before any wafer is made.
+  claim if not is_within_limits(process, wafer_count) { fails and Process.probe never called }
+
+  // No options can fill memory with dies.
+  claim if succeeds {
+    every map in result.maps { result.maps.size * map.dies.size <= 100_000_000 }
+  }
 
   // Each map has each whole die once, and nothing else.
   claim if succeeds {

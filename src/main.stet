@@ -11,6 +11,9 @@ import ./requests
 
 const tool: Literal = "wafer-map-forge"
 
+// There's no way to make a wafer that gets around the limits on a lot.
+claim never uses Process.probe except [lots.forge]
+
 // Makes synthetic wafer maps, a tester summary with planted count errors, and an answer key.
 //
 // An ERROR is KIND[,wafer=N|all][,zone=center|middle|edge|all][,bin=N][,times=N], where KIND is

@@ -73,7 +73,7 @@ pub spec fn Process.is_covered_by(self, dies: [Die]) -> Bool {
 
 pub fn Process.probe(self, number: WaferNumber) -> WaferMap {
   claim result.number == number
-  claim @is_covered_by(result.dies)
+  claim @is_covered_by(result.dies) and result.dies.size <= @geometry.grid_size()
   claim every die in result.dies { @geometry.is_in_zone(die.site, die.zone) }
 
   // A wafer gets as many cracks as its recipe says, and the dies on them are the cracked ones.
