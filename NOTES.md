@@ -1,9 +1,7 @@
 # Notes
 
 ## Open questions about the spec
-- **Should a huge lot be refused?** The spec gives no limit, so there's none, and a lot is held in
-  memory until it's saved. A die size that's given in meters by mistake can exhaust memory:
-  `--die 0.006x0.005` asks for two billion dies, or about 50 GB.
+None.
 
 ## Rules that must always hold
 1. A die is on the map exactly when its farthest corner is within the usable radius. A die that's
@@ -12,12 +10,17 @@
 3. Every count in the summary equals the count on its map, unless it's a planted error.
 4. Every planted error is in the key with its true value, and the key lists no count that's right.
 5. The same options and seed produce the same bytes.
+6. A lot that's over a limit is refused at once, before any wafer is made, however large the numbers
+   are. README.md gives the limits.
+7. No lot within the limits is refused for its size, and a seed that a team has kept gives the bytes
+   that it always did.
+8. A refused run leaves every file and folder as it was.
 
 ## Other rules
 - Lengths are whole micrometers, up to a kilometer, so that corners are judged exactly. A finer or
   longer one is refused, and never rounded.
 - One die is centered on the wafer. The wafer is a full circle, and the die size is the grid's pitch.
-- A wafer with no whole die is refused.
+- A wafer with no whole die is refused as that, however many sites the lot has.
 - A crack is an unbroken trail that stops at the wafer's edge, and cracks may cross. It may be a
   single die, because teams keep their seeds, and a least length would change their maps.
 - Raising the yield fails no die that passed, and adding a crack changes only the dies on it.

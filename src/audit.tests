@@ -15,7 +15,7 @@ fn micrometers(text: Str) -> Int {
   (1000.0 * millimeters).round().to_int() else panic("not finite")
 }
 
-fn header(lines: [Str], name: Str) -> Text {
+pub fn header(lines: [Str], name: Str) -> Text {
   line = lines.first_where(each => each.starts_with("{name}: ")) else panic("no {name}")
   "{line[name.size + 2..]}"
 }

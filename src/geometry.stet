@@ -121,6 +121,10 @@ pub fn Geometry.last_column(self) -> i32 { last_index(@usable_radius(), @die.wid
 // No whole die is more rows than this from the center.
 pub fn Geometry.last_row(self) -> i32 { last_index(@usable_radius(), @die.height) }
 
+// The size of a map, which has a site for each whole die.
+pub fn Geometry.columns(self) -> Int { 2 * Int(@last_column()) + 1 }
+pub fn Geometry.rows(self) -> Int { 2 * Int(@last_row()) + 1 }
+
 fn last_index(radius: Int, pitch: Length) -> i32 { i32((radius / pitch.units - 1) / 2) }
 
 // How many sites a map has in a line through its center die: the most that fit across the usable

@@ -6,6 +6,11 @@ import ./summaries { KeyEntry, is_listed, lists_no_place_twice }
 
 pub data Lot { process: Process, maps: List<WaferMap>, summary: List<Count>, key: List<KeyEntry> }
 
+pub const max_sites = 100_000_000
+
+// `sites` is the lot's wafers times a map's columns and rows, which may not fit in an Int.
+pub data TooLarge { sites: i128 }
+
 spec fn is_within_limits(process: Process, wafer_count: Int) -> Bool {
   wafer_count <= 10_000
     and process.recipe.cracks <= 100
@@ -14,10 +19,11 @@ spec fn is_within_limits(process: Process, wafer_count: Int) -> Bool {
 
 // This reads no clock, file or outside randomness, so its arguments decide the whole lot.
 pub fn forge(process: Process, wafer_count: WaferNumber, requests: [Request]) -> Lot uses nothing {
-  claim if requests.is_empty() { succeeds }
+  claim if requests.is_empty() and is_within_limits(process, wafer_count) { succeeds }
 
-  // A lot that's over a limit is refused before any wafer is made.
+  // A lot that's over a limit is refused before any wafer is made, and no other is too large.
   claim if not is_within_limits(process, wafer_count) { fails and Process.probe never called }
+  claim (fails TooLarge) == not is_within_limits(process, wafer_count)
 
   // No options can fill memory with dies.
   claim if succeeds {
@@ -74,6 +80,9 @@ pub fn forge(process: Process, wafer_count: WaferNumber, requests: [Request]) ->
 
   // The key has each requested error, of its kind and in the place that was named, and no other.
   claim if succeeds { has_just_the_errors(result.key, requests) }
+
+  sites = i128(wafer_count) * process.geometry.columns() * process.geometry.rows()
+  if sites > max_sites { fail TooLarge { sites } }
 
   wafers = List.filled_by(wafer_count, i => process.probe(i + 1))
   var rng = process.rng(:planting)

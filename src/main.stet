@@ -1,12 +1,13 @@
 // The command: reads the options, and saves a lot of wafers.
 import cli
 import io
+import system
 import ./geometry { DieSize, Geometry, Length, Margin, Site }
-import ./lots { Lot }
-import ./maps { Process, WaferNumber }
+import ./lots { Lot, TooLarge, max_sites }
+import ./maps { Process, WaferNumber, max_wafers }
 import ./output
 import ./planting { GaveUp, NoRoom, Request }
-import ./recipes { Percent, Preset, Recipe }
+import ./recipes { Cracks, Percent, Preset, Recipe, max_cracks }
 import ./requests
 
 const tool: Literal = "wafer-map-forge"
@@ -18,6 +19,9 @@ claim never uses Process.probe except [lots.forge]
 //
 // An ERROR is KIND[,wafer=N|all][,zone=center|middle|edge|all][,bin=N][,times=N], where KIND is
 // off-by-one, transposed, dropped, doubled, misbinned or swapped.
+//
+// Lengths are in millimeters. A lot has at most 100,000,000 sites, which is its wafers times the
+// columns and rows of a map.
 data Options {
   out: cli.File,            // the folder to make, which has to be new or empty
   wafers: WaferNumber = 1,  // how many wafers the lot has
@@ -30,7 +34,7 @@ data Options {
   base_yield: Percent?,        // the yield before drift and edge loss
   drift: Percent?,             // the most that the yield drifts either way
   edge_loss: Percent?,         // the yield that's lost at the usable radius
-  cracks: Size?,               // how many crack trails each wafer has
+  cracks: Cracks?,             // how many crack trails each wafer has
   plant: List<Text>,           // an error to plant in the summary
 } where edge_exclusion.units * 2 < diameter.units, "--edge-exclusion leaves nothing of the wafer"
 
@@ -44,6 +48,16 @@ Options is cli.Cli {
   drift as "--drift POINTS"
   edge_loss as "--edge-loss POINTS"
   plant as "--plant ERROR"
+}
+
+// Of a number that's too long for an Int, std/cli says only that it's out of range.
+fn read_options() -> Options {
+  cli.read<Options>(tool) catch e {
+    if e.reason is not :invalid { fail e }
+    if e.name == "--wafers" { fail cli.invalid(tool, "--wafers must be 1 to {max_wafers}") }
+    if e.name == "--cracks" { fail cli.invalid(tool, "--cracks must be 0 to {max_cracks}") }
+    fail e
+  }
 }
 
 fn Options.process(self) -> Process {
@@ -70,6 +84,12 @@ fn Options.refusal(self, request: Int, reason: Literal) -> cli.Error {
   cli.invalid(tool, "--plant {@plant[request]}: {reason}")
 }
 
+fn size_refusal(lot: TooLarge) -> cli.Error {
+  message = "the lot is too large: it has {lot.sites.text().with_commas()} sites, and the limit is"
+    + " {max_sites.with_commas()}. Lengths are in millimeters"
+  cli.invalid(tool, system.unquoted_line(message))
+}
+
 fn Options.forge(self) -> Lot {
   process = @process()
   if not process.geometry.is_whole(Site { column: 0, row: 0 }) {
@@ -79,6 +99,7 @@ fn Options.forge(self) -> Lot {
   wanted = @requests()
   lots.forge(process, @wafers, wanted) catch e {
     fail match e {
+      TooLarge(lot) => size_refusal(lot)
       NoRoom(full) => @refusal(full.request, "too few counts can take this error")
       GaveUp(tight) => @refusal(tight.request, "gave up looking for room for this among the others")
     }
@@ -86,7 +107,7 @@ fn Options.forge(self) -> Lot {
 }
 
 fn main() -> u8 {
-  options = cli.read<Options>(tool) catch e { return cli.report(e) }
+  options = read_options() catch e { return cli.report(e) }
   lot = options.forge() catch e { return cli.report(e) }
   output.save(lot, options.out.path()) catch e {
     hint: Literal = if e.code == "exists" { ", and --out has to be new or empty" } else { "" }

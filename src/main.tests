@@ -85,6 +85,20 @@ test "a lot with too many sites is refused" with scenarios {
   with_tool(() => { expect forge(options) == too_large(sites) })
 }
 
+// Each lot has one wafer too many.
+test "a lot's sites go by the columns and rows in a map's heading" with scenarios {
+  options = each("--die 2x3", "--die 0.02x100", "--die 147x0.02", "--diameter 206 --die 1x2.5")
+  with_tool(() => {
+    expect forge("--recipe perfect {options}").exit_code == 0
+    heading = audit.saved("wafer-01.txt").lines()
+    sites =
+      audit.integer(audit.header(heading, "columns")) * audit.integer(audit.header(heading, "rows"))
+    wafers = 100_000_000 / sites + 1
+    expect run_command("--out more --wafers {wafers} {options}")
+      == too_large((wafers * sites).with_commas())
+  })
+}
+
 test "a wafer with no whole die is refused as that, however many sites it has" with scenarios {
   with_tool(() => {
     expect forge("--wafers 10000 --die {each("0.001x294", "300x0.001")}")

@@ -7,7 +7,7 @@ pub fn render(process: Process, map: WaferMap) -> Text uses nothing {
   geometry = process.geometry
   center_column = Int(geometry.last_column())
   center_row = Int(geometry.last_row())
-  var rows = List.filled(2 * center_row + 1, List.filled(2 * center_column + 1, u8('.')))
+  var rows = List.filled(geometry.rows(), List.filled(geometry.columns(), u8('.')))
   for die in map.dies {
     rows[center_row + die.site.row][center_column + die.site.column] = u8('0' + die.bin.number)
   }

@@ -9,7 +9,9 @@ import ./recipes { Recipe }
 // All that decides a lot's maps.
 pub data Process { geometry: Geometry, recipe: Recipe, seed: u64 }
 
-pub type WaferNumber = Int where 1 <= it <= 1 << 32
+pub const max_wafers = 10_000
+
+pub type WaferNumber = Int where 1 <= it <= max_wafers
 
 pub data Die { site: Site, zone: Zone, bin: Bin }
 

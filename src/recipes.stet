@@ -1,11 +1,14 @@
 // What goes wrong on a wafer, and how much.
 
+pub const max_cracks = 100
+
 pub type Percent = F64 where 0.0 <= it <= 100.0
+pub type Cracks = Int where 0 <= it <= max_cracks
 
 // A die's chance of passing is `base_yield`, moved up or down by at most `drift` points across the
 // wafer, less `edge_loss` points at the usable radius. Each wafer also gets `cracks` trails, on
 // which every die fails.
-pub data Recipe { base_yield: Percent, drift: Percent, edge_loss: Percent, cracks: Size }
+pub data Recipe { base_yield: Percent, drift: Percent, edge_loss: Percent, cracks: Cracks }
 
 pub Recipe is Shown {
   fn text(self) -> Text {
@@ -13,7 +16,7 @@ pub Recipe is Shown {
   }
 }
 
-pub table Preset | base_yield: Percent | drift: Percent | edge_loss: Percent | cracks: Size {
+pub table Preset | base_yield: Percent | drift: Percent | edge_loss: Percent | cracks: Cracks {
   perfect        | 100.0               | 0.0            | 0.0                | 0
   mature         | 97.0                | 3.0            | 6.0                | 0
   typical        | 89.0                | 14.0           | 18.0               | 1
