@@ -1,4 +1,6 @@
 // These tests run the real main on a simulated machine.
+import file_details
+import io
 import random
 import server/scenarios {
   CommandResult, check_all_or_nothing, check_concurrent, read_file, run_command, write_file,
@@ -126,6 +128,28 @@ test "a folder that has files in it is left alone" with scenarios {
 
     expect read_file("lot/wafer-01.txt") == "mine"
     expect read_file("lot/wafer-02.txt") is none
+  })
+}
+
+fn unsaved(path: Str, reason: Str) -> CommandResult {
+  CommandResult {
+    exit_code: 1,
+    stderr: "wafer-map-forge: can't save the lot: \"{path}\": {reason}\n",
+  }
+}
+
+const needs_name = "--out can't end in . or .., so give the folder by its own name"
+const is_link = "--out can't be a link, so give the folder itself"
+
+test "the working folder has to be given by its own name" with scenarios {
+  with_tool(() => { expect run_command("--out .") == unsaved(".", needs_name) })
+}
+
+test "a link to an empty folder is refused as a link" with scenarios {
+  with_tool(() => {
+    io.make_folders("empty")
+    file_details.make_symlink("empty", "lot")
+    expect forge("--die 60x60") == unsaved("lot", is_link)
   })
 }
 
