@@ -2,6 +2,7 @@
 import file_details
 import io
 import random
+import system
 import server/scenarios {
   CommandResult, check_all_or_nothing, check_concurrent, read_file, run_command, write_file,
 }
@@ -150,6 +151,70 @@ test "a link to an empty folder is refused as a link" with scenarios {
     io.make_folders("empty")
     file_details.make_symlink("empty", "lot")
     expect forge("--die 60x60") == unsaved("lot", is_link)
+  })
+}
+
+const is_taken = "it already exists, and --out has to be new or empty"
+
+// Puts each kind of thing that --out could name in a folder.
+fn furnish(folder: Path) {
+  io.make_folders("{folder}/empty")
+  io.make_folders("{folder}/full")
+  io.save("{folder}/full/notes", "mine")
+  io.save("{folder}/file", "mine")
+  file_details.make_symlink("empty", "{folder}/to-empty")
+  file_details.make_symlink("full", "{folder}/to-full")
+  file_details.make_symlink("file", "{folder}/to-file")
+  file_details.make_symlink("missing", "{folder}/to-nothing")
+  file_details.make_symlink("to-empty", "{folder}/to-link")
+  file_details.make_symlink("to-itself", "{folder}/to-itself")
+  file_details.make_symlink("/", "{folder}/to-root")
+}
+
+fn everything() -> List<(Text, system.Stat)> {
+  io.walk(".", _ => true).map(entry => (entry.name, entry.stat))
+}
+
+// Returns each way to spell a path to `name` in a furnished folder.
+fn spellings(name: Str) -> List<Text> {
+  ["", "./", "/here/", "inner/", "inner/./", "inner/../", "to-inner/"].flat_map(
+    way => ["", "/", "//"].map(slashes => "{way}{name}{slashes}")
+  )
+}
+
+fn with_furnished_folders(scene: fn()) {
+  with_tool(() => {
+    furnish(".")
+    furnish("inner")
+    file_details.make_symlink("inner", "to-inner")
+    scene()
+  })
+}
+
+test "however --out is spelled, a refusal gives the real reason and changes nothing"
+    with scenarios {
+  (names, reason) = each(
+    (". .. empty/. empty/.. full/. missing/. to-empty/. to-empty/..", needs_name),
+    ("to-empty to-full to-file to-nothing to-link to-itself to-root", is_link),
+    ("full file", is_taken),
+  )
+  with_furnished_folders(() => {
+    before = everything()
+    for out in names.words().list().flat_map(name => spellings(name)) {
+      result = run_command("--out {out} --die 200x200")
+      expect result.exit_code == 1 and result.stdout == ""
+      expect result.stderr.lines().size == 1 and result.stderr.ends_with(": {reason}\n")
+      expect everything() == before
+    }
+  })
+}
+
+test "however it's spelled, a new or empty folder gets the lot" with scenarios {
+  name = each("lot", ".lot", "lot.", "..lot", "...", "empty", "to-empty/lot")
+  out = each(spellings(name))
+  with_furnished_folders(() => {
+    expect run_command("--out {out} --die 200x200").exit_code == 0
+    expect io.exists(system.any_path("{out}/key.csv"))
   })
 }
 
