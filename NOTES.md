@@ -35,3 +35,8 @@ None.
 - Planting errors changes no map.
 - An empty `--out` folder is replaced, so that a lot appears whole. A shell that's inside it doesn't
   see the files until it enters it again.
+- An `--out` that ends in `.` or `..` is told to use the folder's "own name", and one that's a link,
+  wherever it points, that it can't be a "link". Final slashes make no difference, and a link earlier
+  in the path is followed. A refusal of the other options comes first.
+- The program may look only at `--out`, and that hides a link that points above itself if another
+  link leads to it. The message then says that access is denied, perhaps because it's a link.

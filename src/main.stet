@@ -1,5 +1,6 @@
 // The command: reads the options, and saves a lot of wafers.
 import cli
+import error
 import io
 import system
 import ./geometry { DieSize, Geometry, Length, Margin, Site }
@@ -109,9 +110,14 @@ fn Options.forge(self) -> Lot {
 fn main() -> u8 {
   options = read_options() catch e { return cli.report(e) }
   lot = options.forge() catch e { return cli.report(e) }
-  output.save(lot, options.out.path()) catch e {
-    hint: Literal = if e.code == "exists" { ", and --out has to be new or empty" } else { "" }
-    return io.report(1, "{tool}: can't save the lot: {e}{hint}")
+  output.save(lot, options.out.path(), options.out.setting().path_text()) catch e {
+    reason: LogLine = match e {
+      output.Unfit(unfit) => unfit.message
+      error.Error { code: "exists", .. } => "{e}, and --out has to be new or empty"
+      else => "{e}"
+    }
+
+    return io.report(1, "{tool}: can't save the lot: {reason}")
   }
 
   wafers = lot.maps.size.with_noun("wafer", "wafers")

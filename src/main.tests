@@ -132,25 +132,22 @@ test "a folder that has files in it is left alone" with scenarios {
   })
 }
 
-fn unsaved(path: Str, reason: Str) -> CommandResult {
-  CommandResult {
-    exit_code: 1,
-    stderr: "wafer-map-forge: can't save the lot: \"{path}\": {reason}\n",
-  }
+fn unsaved(reason: Str) -> CommandResult {
+  CommandResult { exit_code: 1, stderr: "wafer-map-forge: can't save the lot: {reason}\n" }
 }
 
 const needs_name = "--out can't end in . or .., so give the folder by its own name"
 const is_link = "--out can't be a link, so give the folder itself"
 
 test "the working folder has to be given by its own name" with scenarios {
-  with_tool(() => { expect run_command("--out .") == unsaved(".", needs_name) })
+  with_tool(() => { expect run_command("--out .") == unsaved(needs_name) })
 }
 
 test "a link to an empty folder is refused as a link" with scenarios {
   with_tool(() => {
     io.make_folders("empty")
     file_details.make_symlink("empty", "lot")
-    expect forge("--die 60x60") == unsaved("lot", is_link)
+    expect forge("--die 60x60") == unsaved(is_link)
   })
 }
 
@@ -206,6 +203,16 @@ test "however --out is spelled, a refusal gives the real reason and changes noth
       expect result.stderr.lines().size == 1 and result.stderr.ends_with(": {reason}\n")
       expect everything() == before
     }
+  })
+}
+
+test "a folder that can't be entered isn't taken for a link" with scenarios {
+  out = each(spellings("locked/lot"))
+  with_furnished_folders(() => {
+    file_details.make_folder("locked", 0)
+    file_details.make_folder("inner/locked", 0)
+    result = run_command("--out {out} --die 200x200")
+    expect result.exit_code == 1 and result.stderr.ends_with(": access is denied\n")
   })
 }
 

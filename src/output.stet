@@ -1,14 +1,42 @@
 // Saves a lot's files.
+import file_details
 import file_trees
 import system
+import unix { FileInfo }
 import ./lots { Lot }
 import ./map_text
 import ./picture
 import ./summary_csv
 
+pub table Unfit | message: LogLine {
+  unnamed       | "--out can't end in . or .., so give the folder by its own name"
+  link          | "--out can't be a link, so give the folder itself"
+  hidden        | "access is denied, perhaps for this reason: --out can't be a link, so give the folder itself"
+}
+
+// A lot is renamed into place, so the path's last part has to be the folder's own name. `typed` is
+// the path as it was given, since a Path takes `lot/./` for `lot/`.
+fn check_fit(folder: Path, typed: Str) {
+  last_part = typed.split('/').filter(each => not each.is_empty()).last() else ""
+  if last_part == "." or last_part == ".." { fail Unfit.unnamed }
+
+  FileInfo.forget_causes()
+  details = file_details.metadata(folder, follow: false) catch e {
+    // A denial with no cause in the system is from package.stet's limits. They hide a link that
+    // points above itself if another link leads to it, and some paths that they can't resolve.
+    if e.reason is :denied and FileInfo.take_cause(e.reason) is none { fail Unfit.hidden }
+
+    // The save reports any other trouble with the path, and never accepts a link.
+    return
+  }
+
+  if details?.kind == :link { fail Unfit.link }
+}
+
 // The folder appears whole or not at all, and replaces nothing. Otherwise one run's maps could end
 // up beside another's answers.
-pub fn save(lot: Lot, folder: Path) {
+pub fn save(lot: Lot, folder: Path, typed: Str) {
+  check_fit(folder, typed)
   options = system.TreeOptions {
     max_total_bytes: Size.largest(),
     max_entries: Size.largest(),

@@ -26,6 +26,21 @@ forge --out first --seed 43 2> /dev/null || code=$?
 same "the exit code for a full folder" 1 "$code"
 diff -r first second
 
+# An empty folder can't be given as . or by a link, and both are left as they were.
+unsaved() {
+  code=0
+  message=$(cd empty && "$PROGRAM" --out "$1" 2>&1) || code=$?
+  same "the exit code for $1" 1 "$code"
+  same "the message for $1" "wafer-map-forge: can't save the lot: --out can't $2" "$message"
+  same "what's in the folder" "" "$(ls -A empty)"
+  same "the link" empty "$(readlink link)"
+}
+
+mkdir empty
+ln -s empty link
+for out in . ../empty/./; do unsaved "$out" "end in . or .., so give the folder by its own name"; done
+for out in ../link ../link/; do unsaved "$out" "be a link, so give the folder itself"; done
+
 # Two wafers of a million dies each, where one of the lot's totals is wrong.
 "$PROGRAM" --out large --wafers 2 --die 0.25x0.25 --recipe ramp --plant doubled,wafer=all,bin=4 > /dev/null
 for bin in 1 2 3 4 5 6; do
