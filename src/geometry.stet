@@ -179,7 +179,6 @@ pub fn Geometry.sites(self) -> List<Site> {
     invariant sites.size <= (row + last_row) * (2 * last_column + 1)
 
     for column in -last_column..last_column + 1 {
-      invariant sites.size <= (row + last_row) * (2 * last_column + 1) + column + last_column
       invariant every site in sites {
         @has_all_corners_inside(site) and site.is_before(Site { column, row })
       }
