@@ -26,6 +26,11 @@ forge --out first --seed 43 2> /dev/null || code=$?
 same "the exit code for a full folder" 1 "$code"
 diff -r first second
 
+# So is what a killed run left beside it, which only a save may clear away.
+mkdir -m 700 .partial-tree-of-first
+forge --out first 2> /dev/null || true
+same "what a killed run left" ".partial-tree-of-first" "$(ls -A | grep partial)"
+
 # An empty folder can't be given as . or by a link, and both are left as they were.
 unsaved() {
   code=0
