@@ -166,6 +166,11 @@ fn furnish(folder: Path) {
   file_details.make_symlink("to-empty", "{folder}/to-link")
   file_details.make_symlink("to-itself", "{folder}/to-itself")
   file_details.make_symlink("/", "{folder}/to-root")
+
+  // A killed run may have left its unfinished lot beside any of them.
+  for name in io.list_names(folder) {
+    file_details.make_folder("{folder}/.partial-tree-of-{name}", 0o700)
+  }
 }
 
 fn everything() -> List<(Text, system.Stat)> {
