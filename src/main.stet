@@ -113,7 +113,8 @@ fn main() -> u8 {
   output.save(lot, options.out.path(), options.out.setting().path_text()) catch e {
     reason: LogLine = match e {
       output.Unfit(unfit) => unfit.message
-      error.Error { code: "exists", .. } => "{e}, and --out has to be new or empty"
+      io.Error { reason: :exists, .. } | error.Error { code: "exists", .. } =>
+        "{e}, and --out has to be new or empty"
       else => "{e}"
     }
 

@@ -1,6 +1,7 @@
 // Saves a lot's files.
 import file_details
 import file_trees
+import io
 import system
 import unix { FileInfo }
 import ./lots { Lot }
@@ -17,7 +18,7 @@ pub table Unfit | message: LogLine {
 // A lot is renamed into place, so the path's last part has to be the folder's own name. `typed` is
 // the path as it was given, since a Path takes `lot/./` for `lot/`.
 fn check_fit(folder: Path, typed: Str) {
-  last_part = typed.split('/').filter(each => not each.is_empty()).last() else ""
+  last_part = typed.split('/').filter(each => not each.is_empty()).last() else return
   if last_part == "." or last_part == ".." { fail Unfit.unnamed }
 
   FileInfo.forget_causes()
@@ -30,7 +31,13 @@ fn check_fit(folder: Path, typed: Str) {
     return
   }
 
-  if details?.kind == :link { fail Unfit.link }
+  kind = details?.kind else return
+  if kind is :link { fail Unfit.link }
+
+  // The save would refuse this too, but only after clearing away what a killed run left beside it.
+  // It's left to judge a folder that can't be listed.
+  is_taken = kind is not :folder or not (io.list_names(folder) catch _ { return }).is_empty()
+  if is_taken { fail io.Error { path: last_part, reason: :exists } }
 }
 
 // The folder appears whole or not at all, and replaces nothing. Otherwise one run's maps could end
