@@ -15,6 +15,11 @@ None.
 7. No lot within the limits is refused for its size, and a seed that a team has kept gives the bytes
    that it always did.
 8. A refused run leaves every file and folder as it was.
+9. A die is inked exactly when it passed and a chosen rule applies to it, judged on its own wafer as
+   probed. Ink never causes more ink.
+10. The ink maps, their pictures, the tables and the printed line all agree.
+11. Hiding cracks changes neither which dies are inked nor why.
+12. Ink changes no byte of the probe maps, their pictures, the summary or the key.
 
 ## Other rules
 - Lengths are whole micrometers, up to a kilometer, so that corners are judged exactly. A finer or
@@ -23,7 +28,10 @@ None.
 - A wafer with no whole die is refused as that, however many sites the lot has.
 - A crack is an unbroken trail that stops at the wafer's edge, and cracks may cross. It may be a
   single die, because teams keep their seeds, and a least length would change their maps.
-- Raising the yield fails no die that passed, and adding a crack changes only the dies on it.
+- Raising the yield fails no die that passed, and adding a crack changes only the dies on it. That's
+  on the probe map, since the ink around them may change.
+- 7 is a mark on an ink map, and not a bin, so neither `--crack-bin` nor `--plant` takes it.
+- Answers never have a name that begins with `wafer-`.
 - A wafer's map doesn't depend on how many wafers its lot has.
 - An error changes only the counts that the key lists, and the totals above it stay true.
 - A planted error always changes its count, never makes it negative, and never shares a count with
