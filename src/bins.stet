@@ -9,3 +9,10 @@ pub table Bin | number: Int {
   speed       | 5
   crack       | 6
 }
+
+pub type FailingBin = Bin where it is not :pass
+
+// Takes a bin's number or its name.
+pub fn parse(text: Str) -> Bin? {
+  Bin.all.first_where(bin => text == bin.name or text.to_int() == bin.number)
+}

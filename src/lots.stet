@@ -1,4 +1,5 @@
 // Makes all that's known about a lot of wafers.
+import ./bins { FailingBin }
 import ./counts { Count, has_every_place, has_no_place_twice, is_on_maps }
 import ./maps { Process, WaferMap, WaferNumber }
 import ./planting { Request, has_just_the_errors }
@@ -18,7 +19,12 @@ spec fn is_within_limits(process: Process, wafer_count: Int) -> Bool {
 }
 
 // This reads no clock, file or outside randomness, so its arguments decide the whole lot.
-pub fn forge(process: Process, wafer_count: WaferNumber, requests: [Request]) -> Lot uses nothing {
+pub fn forge(
+  process: Process,
+  wafer_count: WaferNumber,
+  requests: [Request],
+  crack_bin: FailingBin,
+) -> Lot uses nothing {
   claim if requests.is_empty() and is_within_limits(process, wafer_count) { succeeds }
 
   // A lot that's over a limit is refused before any wafer is made, and no other is too large.
@@ -41,7 +47,7 @@ pub fn forge(process: Process, wafer_count: WaferNumber, requests: [Request]) ->
 
   // Neither the size of the lot nor the errors in its summary make any difference to a map.
   claim if succeeds {
-    every i, map in result.maps { map == process.probe(i + 1) }
+    every i, map in result.maps { map == process.probe(i + 1).with_cracks_in(crack_bin) }
   }
 
   // The zone that a die is counted in is the one that its center lies in.
@@ -84,7 +90,7 @@ pub fn forge(process: Process, wafer_count: WaferNumber, requests: [Request]) ->
   sites = i128(wafer_count) * process.geometry.columns() * process.geometry.rows()
   if sites > max_sites { fail TooLarge { sites } }
 
-  wafers = List.filled_by(wafer_count, i => process.probe(i + 1))
+  wafers = List.filled_by(wafer_count, i => process.probe(i + 1).with_cracks_in(crack_bin))
   var rng = process.rng(:planting)
   summary = planting.plant(counts.count_all(wafers), requests, edit rng)
   key = summary.key()

@@ -3,6 +3,7 @@ import cli
 import error
 import io
 import system
+import ./bins { FailingBin }
 import ./geometry { DieSize, Geometry, Length, Margin, Site }
 import ./lots { Lot, TooLarge, max_sites }
 import ./maps { Process, WaferNumber, max_wafers }
@@ -36,6 +37,7 @@ data Options {
   drift: Percent?,             // the most that the yield drifts either way
   edge_loss: Percent?,         // the yield that's lost at the usable radius
   cracks: Cracks?,             // how many crack trails each wafer has
+  crack_bin: Text = "6",       // the failing bin that dies on a crack get, by number or name
   plant: List<Text>,           // an error to plant in the summary
 } where edge_exclusion.units * 2 < diameter.units, "--edge-exclusion leaves nothing of the wafer"
 
@@ -48,6 +50,7 @@ Options is cli.Cli {
   base_yield as "--yield PERCENT"
   drift as "--drift POINTS"
   edge_loss as "--edge-loss POINTS"
+  crack_bin as "--crack-bin BIN"
   plant as "--plant ERROR"
 }
 
@@ -75,6 +78,11 @@ fn Options.process(self) -> Process {
   }
 }
 
+fn Options.bin_for_cracks(self) -> FailingBin {
+  if bins.parse(@crack_bin) is some(bin) and bin is not :pass { return bin }
+  fail cli.invalid(tool, "--crack-bin has to be a number from 2 to 6, or a failing bin's name")
+}
+
 fn Options.requests(self) -> List<Request> {
   @plant.map(text => requests.parse(text, @wafers) catch problem {
     fail cli.invalid(tool, "--plant {text}: {problem.message}")
@@ -93,12 +101,13 @@ fn size_refusal(lot: TooLarge) -> cli.Error {
 
 fn Options.forge(self) -> Lot {
   process = @process()
+  crack_bin = @bin_for_cracks()
   if not process.geometry.is_whole(Site { column: 0, row: 0 }) {
     fail cli.invalid(tool, "no whole die fits within the usable radius")
   }
 
   wanted = @requests()
-  lots.forge(process, @wafers, wanted) catch e {
+  lots.forge(process, @wafers, wanted, crack_bin) catch e {
     fail match e {
       TooLarge(lot) => size_refusal(lot)
       NoRoom(full) => @refusal(full.request, "too few counts can take this error")

@@ -505,19 +505,63 @@ test "a refusal names an error that's in the conflict" with scenarios {
   })
 }
 
+fn check_picture(name: Str) {
+  rows = audit.text_rows("{name}.txt")
+  expect audit.picture_rows("{name}.svg", rows[0].size, rows.size) == rows
+
+  svg = audit.saved("{name}.svg")
+  for bin in Bin.all {
+    count = rows.sum(row => row.count("{bin.number}"))
+    expect svg.lines()
+      .any(line => line.contains(">{bin.number} {bin.name}<") and line.ends_with(">{count}</text>"))
+  }
+}
+
 test "the picture shows the same dies as the text" (order: Order) with scenarios {
   with_tool(() => {
     expect forge(order.options()).exit_code == 0
-    name = "wafer-{order.wafers.zero_pad(2)}"
-    rows = audit.text_rows("{name}.txt")
-    expect audit.picture_rows("{name}.svg", rows[0].size, rows.size) == rows
+    check_picture("wafer-{order.wafers.zero_pad(2)}")
+  })
+}
 
-    svg = audit.saved("{name}.svg")
-    for bin in Bin.all {
-      count = rows.sum(row => row.count("{bin.number}"))
-      expect svg.lines().any(
-        line => line.contains(">{bin.number} {bin.name}<") and line.ends_with(">{count}</text>")
-      )
+test "a crack bin has to be a failing bin" with scenarios {
+  with_tool(() => {
+    expect forge("--crack-bin={each("pass", "1", "0", "7", "inked", "Open", "2.0", "-2", "")}")
+      == refusal("--crack-bin has to be a number from 2 to 6, or a failing bin's name")
+  })
+}
+
+// Reads a file of a second lot, which a test makes to compare with the first.
+fn plain_file(name: Str) -> Text { read_file("plain/{name}") else panic("{name} is missing") }
+
+test "hiding cracks moves their dies to the bin that's named, and changes nothing else" (
+  order: Order,
+  bin: FailingBin,
+  is_by_name: Bool,
+) with scenarios {
+  with_tool(() => {
+    options = "{order.options()} --cracks 2"
+    named = if is_by_name { "{bin.name}" } else { "{bin.number}" }
+    expect forge("{options} --crack-bin {named}") == run_command("--out plain {options}")
+    expect audit.saved("summary.csv") == audit.recount(order.wafers)
+
+    name = "wafer-{order.wafers.zero_pad(2)}"
+    plain = plain_file("{name}.txt")
+    (heading, some(rows)) = plain.cut_text("map:") else panic("no map")
+    expect audit.saved("{name}.txt") == "{heading}map:{rows.replace("6", "{bin.number}")}"
+    check_picture(name)
+  })
+}
+
+test "errors are planted in the counts that hidden cracks leave" with scenarios {
+  options = "--recipe perfect --cracks 2 --crack-bin 2"
+  with_tool(() => {
+    expect forge("{options} --plant dropped,bin=crack")
+      == refusal("--plant \"dropped,bin=crack\": too few counts can take this error")
+    expect forge("{options} --plant dropped,bin=open") == CommandResult {
+      stdout: "Saved 1 wafer of 2,155 dies, and a summary with 1 wrong count.\n",
     }
+
+    check_key(1, [Wish { kind: :dropped, pick: :any_wafer, zone: none, bin: :open, times: 1 }])
   })
 }

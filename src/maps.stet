@@ -1,6 +1,6 @@
 // Probes a wafer: gives each whole die one bin.
 import random
-import ./bins { Bin }
+import ./bins { Bin, FailingBin }
 import ./cracks
 import ./geometry { Geometry, Site, Zone }
 import ./gradient { Gradient, Point }
@@ -100,4 +100,19 @@ pub fn Process.probe(self, number: WaferNumber) -> WaferMap {
   }
 
   WaferMap { number, dies }
+}
+
+// The map as a tester reports it, if it puts the dies on a crack in this bin.
+pub fn WaferMap.with_cracks_in(take self, bin: FailingBin) -> WaferMap {
+  claim result.number == @number and result.dies.size == @dies.size
+  claim every i, die in @dies {
+    result.dies[i] == if die.bin is :crack { Die { ..die, bin } } else { die }
+  }
+
+  var map = self
+  for edit die in map.dies {
+    if die.bin is :crack { die.bin = bin }
+  }
+
+  map
 }

@@ -27,10 +27,7 @@ fn read_zone(text: Str) -> Zone? {
   zone
 }
 
-fn read_bin(text: Str) -> Bin {
-  Bin.all.first_where(bin => text == bin.name or text.to_int() == bin.number)
-    else fail Problem.bad_bin
-}
+fn read_bin(text: Str) -> Bin { bins.parse(text) else fail Problem.bad_bin }
 
 fn read_times(text: Str) -> Times {
   Times.of(text.to_int() else fail Problem.bad_times) else fail Problem.bad_times
