@@ -131,3 +131,20 @@ pub fn picture_rows(name: Str, columns: Int, rows: Int) -> List<Text> {
 }
 
 const separators = ascii_set("Mhv ")
+
+pub data CrackedDie { wafer: Int, crack: Int, column: Int, row: Int }
+
+// Reads cracks.csv, and checks that it's sorted and has no row twice.
+pub fn cracked_dies() -> List<CrackedDie> {
+  text = saved("cracks.csv")
+  expect text.starts_with("wafer,crack,column,row\n") and text.ends_with("\n")
+  dies = text.lines()[1..].map(line => {
+    [wafer, crack, column, row] =
+      line.split(',').map(cell => integer(cell)) else panic("not 4 cells")
+    CrackedDie { wafer, crack, column, row }
+  })
+
+  keys = dies.map(die => (die.wafer, die.crack, die.row, die.column))
+  for i in 1..keys.size { expect keys[i - 1] < keys[i] }
+  dies
+}

@@ -5,7 +5,13 @@ import ./maps { Process, WaferMap, WaferNumber }
 import ./planting { Request, has_just_the_errors }
 import ./summaries { KeyEntry, is_listed, lists_no_place_twice }
 
-pub data Lot { process: Process, maps: List<WaferMap>, summary: List<Count>, key: List<KeyEntry> }
+pub data Lot {
+  process: Process,
+  crack_bin: FailingBin,
+  maps: List<WaferMap>,
+  summary: List<Count>,
+  key: List<KeyEntry>,
+}
 
 pub const max_sites = 100_000_000
 
@@ -95,5 +101,5 @@ pub fn forge(
   summary = planting.plant(counts.count_all(wafers), requests, edit rng)
   key = summary.key()
   proof planting.key_has_what_was_planted(summary, key, requests)
-  Lot { process, maps: wafers, summary: summary.reported(), key }
+  Lot { process, crack_bin, maps: wafers, summary: summary.reported(), key }
 }

@@ -565,3 +565,60 @@ test "errors are planted in the counts that hidden cracks leave" with scenarios 
     check_key(1, [Wish { kind: :dropped, pick: :any_wafer, zone: none, bin: :open, times: 1 }])
   })
 }
+
+fn saved_names() -> Text { io.list_names("lot").join(" ") }
+
+test "cracks.csv is saved when cracks are hidden, even if there are none" with scenarios {
+  with_tool(() => {
+    expect forge("--recipe perfect --crack-bin speed").exit_code == 0
+    expect saved_names() == "cracks.csv key.csv summary.csv wafer-01.svg wafer-01.txt"
+    expect audit.saved("cracks.csv") == "wafer,crack,column,row\n"
+  })
+}
+
+test "a lot has no more files than it did, unless it's asked for them" with scenarios {
+  with_tool(() => {
+    expect forge("--die 60x60 {each("", "--crack-bin 6", "--crack-bin crack")}").exit_code == 0
+    expect saved_names() == "key.csv summary.csv wafer-01.svg wafer-01.txt"
+  })
+}
+
+test "a die on two cracks has two rows" with scenarios {
+  with_tool(() => {
+    expect forge("--wafers 2 --die 200x200 --cracks 2 --crack-bin 3").exit_code == 0
+    expect audit.saved("cracks.csv")
+      == "wafer,crack,column,row\n1,1,0,0\n1,2,0,0\n2,1,0,0\n2,2,0,0\n"
+  })
+}
+
+type FewCracks = Int where 0 <= it <= 4
+
+test "cracks.csv has the dies that bin 6 would show, and one more crack renumbers none" (
+  order: Order,
+  count: FewCracks,
+) with scenarios {
+  with_tool(() => {
+    expect run_command("--out plain {order.options()} --cracks {count + 1}").exit_code == 0
+    expect forge("{order.options()} --cracks {count} --crack-bin 4").exit_code == 0
+    fewer = audit.cracked_dies()
+    io.remove_tree("lot")
+    expect forge("{order.options()} --cracks {count + 1} --crack-bin 2").exit_code == 0
+    listed = audit.cracked_dies()
+    expect listed.filter(die => die.crack <= count) == fewer
+
+    var shown = Set<(Int, Int, Int)>(), numbers = Set<(Int, Int)>()
+    for wafer in 1..=order.wafers {
+      for crack in 1..=count + 1 { numbers.add((wafer, crack)) }
+      plain = plain_file("wafer-{wafer.zero_pad(2)}.txt")
+      rows = (plain.cut_text("map:\n").1 else panic("no map")).lines()
+      for y, row in rows {
+        for x, mark in row.bytes {
+          if mark == '6' { shown.add((wafer, x - row.size / 2, y - rows.size / 2)) }
+        }
+      }
+    }
+
+    expect Set.of(listed.map(die => (die.wafer, die.column, die.row))) == shown
+    expect Set.of(listed.map(die => (die.wafer, die.crack))) == numbers
+  })
+}

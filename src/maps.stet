@@ -44,19 +44,27 @@ spec fn are_trails(traces: [CallOf<cracks.trace>], geometry: Geometry) -> Bool {
   }
 }
 
+// Visits a wafer's cracks, in an order that one more crack leaves alone. `sites` is its whole dies.
+pub inline fn Process.each_crack<E>(
+  self,
+  number: WaferNumber,
+  sites: [Site],
+  visit: fn(Set<Site>) fails E,
+) {
+  var rng = @rng(:cracks(number))
+  for _ in 0..@recipe.cracks {
+    origin = rng.choice(sites) else break
+    visit(cracks.trace(@geometry, origin, edit rng))
+  }
+}
+
 fn Process.cracked_sites(self, number: WaferNumber, sites: [Site]) -> Set<Site> {
   claim cracks.trace.calls.size == if sites.is_empty() { 0 } else { @recipe.cracks }
   claim are_trails(cracks.trace.calls, @geometry)
   claim every site: Site { result.has(site) == is_traced(cracks.trace.calls, site) }
 
-  var rng = @rng(:cracks(number)), cracked = Set<Site>()
-  for done in 0..@recipe.cracks {
-    invariant cracks.trace.calls.size == done and (done == 0 or not sites.is_empty())
-
-    origin = rng.choice(sites) else break
-    cracked.add_all(cracks.trace(@geometry, origin, edit rng))
-  }
-
+  var cracked = Set<Site>()
+  @each_crack(number, sites, trail => cracked.add_all(trail))
   cracked
 }
 

@@ -4,6 +4,7 @@ import file_trees
 import io
 import system
 import unix { FileInfo }
+import ./answers_csv
 import ./lots { Lot }
 import ./map_text
 import ./picture
@@ -60,5 +61,8 @@ pub fn save(lot: Lot, folder: Path, typed: Str) {
 
     tree.add_file("summary.csv", add => add(summary_csv.summary(lot.summary)))
     tree.add_file("key.csv", add => add(summary_csv.key(lot.key)))
+    if lot.crack_bin is not :crack {
+      tree.add_file("cracks.csv", add => answers_csv.cracks(lot, add))
+    }
   })
 }
