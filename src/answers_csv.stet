@@ -18,3 +18,14 @@ pub fn cracks<E>(lot: Lot, add: fn([u8]) fails E) uses nothing {
     })
   }
 }
+
+pub fn ink<E>(lot: Lot, add: fn([u8]) fails E) uses nothing {
+  add("wafer,column,row,zone,reason\n")
+  for i, wafer_ink in lot.inks {
+    map = lot.maps[i]
+    for at, die in map.dies {
+      reason = wafer_ink.reasons[at] else continue
+      add("{map.number},{die.site.column},{die.site.row},{die.zone.name},{reason.name}\n")
+    }
+  }
+}

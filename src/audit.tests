@@ -3,14 +3,14 @@
 import server/scenarios { read_file }
 
 const bin_names = ["pass", "open", "short", "leakage", "speed", "crack"]
-const zone_names = ["center", "middle", "edge", "all"]
+pub const zone_names = ["center", "middle", "edge", "all"]
 
 // The zone is a position in `zone_names`.
-data MappedDie { zone: Int, bin: Int }
+pub data MappedDie { column: Int, row: Int, zone: Int, bin: Int }
 
 pub fn saved(name: Str) -> Text { read_file("lot/{name}") else panic("{name} is missing") }
 
-fn micrometers(text: Str) -> Int {
+pub fn micrometers(text: Str) -> Int {
   millimeters = text.to_float() else panic("not a length")
   (1000.0 * millimeters).round().to_int() else panic("not finite")
 }
@@ -22,32 +22,45 @@ pub fn header(lines: [Str], name: Str) -> Text {
 
 fn square(length: i128) -> i128 { length * length }
 
-// Also checks that a site has a bin exactly when all four of its corners are usable.
-fn read_map(text: Str) -> List<MappedDie> {
-  lines = text.lines()
+// The usable diameter and a die's size, in micrometers.
+pub data Layout { diameter: Int, width: Int, height: Int }
+
+pub fn read_layout(lines: [Str]) -> Layout {
   die_size = header(lines, "die_mm")
   sides = die_size.split('x').map(side => micrometers(side))
   diameter =
     micrometers(header(lines, "diameter_mm")) - 2 * micrometers(header(lines, "edge_exclusion_mm"))
+  Layout { diameter, width: sides[0], height: sides[1] }
+}
+
+// Distances are doubled, so that they compare with the usable diameter and nothing is halved.
+pub fn Layout.is_whole(self, column: Int, row: Int) -> Bool {
+  [(-1, -1), (-1, 1), (1, -1), (1, 1)].all(((dx, dy)) => {
+    square((2 * column + dx) * @width) + square((2 * row + dy) * @height) <= square(@diameter)
+  })
+}
+
+// Also checks that a site has a bin exactly when all four of its corners are usable.
+pub fn read_map(text: Str) -> List<MappedDie> {
+  lines = text.lines()
+  layout = read_layout(lines)
   rows = lines[(lines.find("map:") else panic("no map")) + 1..]
   expect header(lines, "rows") == "{rows.size}"
   expect rows.all(row => header(lines, "columns") == "{row.size}")
 
   var dies = List<MappedDie>()
-  for row in -1..=rows.size {
-    for column in -1..=rows[0].size {
-      // These are doubled, so that they compare with the usable diameter and nothing is halved.
-      x = 2 * (column - rows[0].size / 2) * sides[0]
-      y = 2 * (row - rows.size / 2) * sides[1]
-      is_whole = [(-1, -1), (-1, 1), (1, -1), (1, 1)].all(((dx, dy)) => {
-        square(x + dx * sides[0]) + square(y + dy * sides[1]) <= square(diameter)
-      })
-
-      mark = rows.get(row)?.get(column) else '.'
+  for line in -1..=rows.size {
+    for at in -1..=rows[0].size {
+      column = at - rows[0].size / 2
+      row = line - rows.size / 2
+      is_whole = layout.is_whole(column, row)
+      mark = rows.get(line)?.get(at) else '.'
       expect if is_whole { mark is '1'..='6' } else { mark == '.' }
       if is_whole {
-        thirds = (9 * (x * x + y * y)).isqrt() / diameter
-        dies.push(MappedDie { zone: thirds, bin: Int(mark - '0') })
+        x = 2 * column * layout.width
+        y = 2 * row * layout.height
+        thirds = (9 * (x * x + y * y)).isqrt() / layout.diameter
+        dies.push(MappedDie { column, row, zone: thirds, bin: Int(mark - '0') })
       }
     }
   }

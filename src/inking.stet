@@ -12,6 +12,10 @@ pub type Neighbors = Int where 1 <= it <= max_neighbors
 // A rule that's none is off.
 pub data Rules { crack: Reach?, neighbors: Neighbors?, edge: Length? }
 
+pub fn Rules.is_any_on(self) -> Bool {
+  @crack is not none or @neighbors is not none or @edge is not none
+}
+
 // A die's reason is the first of these that applies.
 pub type Reason = crack | neighbors | edge
 

@@ -1,6 +1,7 @@
 // Makes all that's known about a lot of wafers.
 import ./bins { FailingBin }
 import ./counts { Count, has_every_place, has_no_place_twice, is_on_maps }
+import ./inking { Ink, Rules }
 import ./maps { Process, WaferMap, WaferNumber }
 import ./planting { Request, has_just_the_errors }
 import ./summaries { KeyEntry, is_listed, lists_no_place_twice }
@@ -9,6 +10,7 @@ pub data Lot {
   process: Process,
   crack_bin: FailingBin,
   maps: List<WaferMap>,
+  inks: List<Ink>,  // One for each map, or none at all if no rule is on.
   summary: List<Count>,
   key: List<KeyEntry>,
 }
@@ -30,6 +32,7 @@ pub fn forge(
   wafer_count: WaferNumber,
   requests: [Request],
   crack_bin: FailingBin,
+  rules: Rules,
 ) -> Lot uses nothing {
   claim if requests.is_empty() and is_within_limits(process, wafer_count) { succeeds }
 
@@ -96,10 +99,16 @@ pub fn forge(
   sites = i128(wafer_count) * process.geometry.columns() * process.geometry.rows()
   if sites > max_sites { fail TooLarge { sites } }
 
-  wafers = List.filled_by(wafer_count, i => process.probe(i + 1).with_cracks_in(crack_bin))
+  var wafers = List<WaferMap>(), inks = List<Ink>()
+  for i in 0..wafer_count {
+    probed = process.probe(i + 1)
+    if rules.is_any_on() { inks.push(rules.apply(process.geometry, probed.dies)) }
+    wafers.push(probed.with_cracks_in(crack_bin))
+  }
+
   var rng = process.rng(:planting)
   summary = planting.plant(counts.count_all(wafers), requests, edit rng)
   key = summary.key()
   proof planting.key_has_what_was_planted(summary, key, requests)
-  Lot { process, crack_bin, maps: wafers, summary: summary.reported(), key }
+  Lot { process, crack_bin, maps: wafers, inks, summary: summary.reported(), key }
 }

@@ -5,6 +5,7 @@ import io
 import system
 import ./bins { FailingBin }
 import ./geometry { DieSize, Geometry, Length, Margin, Site }
+import ./inking { Neighbors, Reach, Reason, Rules, max_neighbors, max_reach }
 import ./lots { Lot, TooLarge, max_sites }
 import ./maps { Process, WaferNumber, max_wafers }
 import ./output
@@ -39,6 +40,9 @@ data Options {
   cracks: Cracks?,             // how many crack trails each wafer has
   crack_bin: Text = "6",       // the failing bin that dies on a crack get, by number or name
   plant: List<Text>,           // an error to plant in the summary
+  ink_crack: Reach?,           // ink passing dies within this many columns and rows of a crack
+  ink_neighbors: Neighbors?,   // ink passing dies with at least this many failing neighbors
+  ink_edge: Length?,           // ink passing dies that a rim this much wider would exclude
 } where edge_exclusion.units * 2 < diameter.units, "--edge-exclusion leaves nothing of the wafer"
 
 Options is cli.Cli {
@@ -52,6 +56,7 @@ Options is cli.Cli {
   edge_loss as "--edge-loss POINTS"
   crack_bin as "--crack-bin BIN"
   plant as "--plant ERROR"
+  ink_edge as "--ink-edge MM"
 }
 
 // Of a number that's too long for an Int, std/cli says only that it's out of range.
@@ -60,6 +65,14 @@ fn read_options() -> Options {
     if e.reason is not :invalid { fail e }
     if e.name == "--wafers" { fail cli.invalid(tool, "--wafers must be 1 to {max_wafers}") }
     if e.name == "--cracks" { fail cli.invalid(tool, "--cracks must be 0 to {max_cracks}") }
+    if e.name == "--ink-crack" {
+      fail cli.invalid(tool, "--ink-crack must be 1 to {max_reach}")
+    }
+
+    if e.name == "--ink-neighbors" {
+      fail cli.invalid(tool, "--ink-neighbors must be 1 to {max_neighbors}")
+    }
+
     fail e
   }
 }
@@ -107,13 +120,21 @@ fn Options.forge(self) -> Lot {
   }
 
   wanted = @requests()
-  lots.forge(process, @wafers, wanted, crack_bin) catch e {
+  rules = Rules { crack: @ink_crack, neighbors: @ink_neighbors, edge: @ink_edge }
+  lots.forge(process, @wafers, wanted, crack_bin, rules) catch e {
     fail match e {
       TooLarge(lot) => size_refusal(lot)
       NoRoom(full) => @refusal(full.request, "too few counts can take this error")
       GaveUp(tight) => @refusal(tight.request, "gave up looking for room for this among the others")
     }
   }
+}
+
+fn ink_line(lot: Lot) -> Text {
+  passing = lot.maps.sum(map => map.dies.count(die => die.bin is :pass))
+  inked = Reason.all.map(reason => lot.inks.sum(ink => ink.reasons.count(each => each == reason)))
+  parts = Reason.all.map(reason => "{inked[Int(reason)].with_commas()} by {reason.name}")
+  "Inked {inked.sum().with_commas()} of {passing.with_noun("passing die", "passing dies")}: {parts.join(", ")}."
 }
 
 fn main() -> u8 {
@@ -134,5 +155,6 @@ fn main() -> u8 {
   dies = lot.maps[0].dies.size.with_noun("die", "dies")
   wrong = lot.key.size.with_noun("wrong count", "wrong counts")
   Console.print("Saved {wafers} of {dies}, and a summary with {wrong}.")
+  if not lot.inks.is_empty() { Console.print(ink_line(lot)) }
   0
 }

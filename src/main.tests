@@ -10,6 +10,7 @@ import ./audit
 import ./bins { Bin }
 import ./counts { Count, Place }
 import ./geometry { Zone }
+import ./ink_model { Chosen }
 import ./mistakes { Kind }
 import ./model { Pick, Wish, has_room, is_made_by }
 
@@ -620,5 +621,140 @@ test "cracks.csv has the dies that bin 6 would show, and one more crack renumber
 
     expect Set.of(listed.map(die => (die.wafer, die.column, die.row))) == shown
     expect Set.of(listed.map(die => (die.wafer, die.crack))) == numbers
+  })
+}
+
+test "a second line says how many dies were inked, and why" with scenarios {
+  (options, saved, inked) = each(
+    (
+      "--diameter 100 --die 8x10 --recipe ramp --ink-crack 1 --ink-neighbors 3",
+      "Saved 1 wafer of 71 dies, and a summary with 0 wrong counts.",
+      "Inked 16 of 53 passing dies: 11 by crack, 5 by neighbors, 0 by edge.",
+    ),
+    (
+      "--wafers 25 --seed 42 --plant off-by-one,times=2 --plant swapped,wafer=7 --ink-edge 2.5 --ink-neighbors 4 --ink-crack 1",
+      "Saved 25 wafers of 2,155 dies, and a summary with 4 wrong counts.",
+      "Inked 4,014 of 45,591 passing dies: 1,412 by crack, 1,280 by neighbors, 1,322 by edge.",
+    ),
+    (
+      "--wafers 3 --seed 7 --recipe scratched --crack-bin leakage --ink-crack 2 --ink-neighbors 2",
+      "Saved 3 wafers of 2,155 dies, and a summary with 0 wrong counts.",
+      "Inked 1,838 of 5,644 passing dies: 1,475 by crack, 363 by neighbors, 0 by edge.",
+    ),
+    (
+      "--recipe perfect --diameter 56 --edge-exclusion 0 --die 6x8 --ink-edge 13 --ink-neighbors 1",
+      "Saved 1 wafer of 33 dies, and a summary with 0 wrong counts.",
+      "Inked 24 of 33 passing dies: 0 by crack, 0 by neighbors, 24 by edge.",
+    ),
+    (
+      "--recipe perfect --die 200x200 --ink-edge 150",
+      "Saved 1 wafer of 1 die, and a summary with 0 wrong counts.",
+      "Inked 1 of 1 passing die: 0 by crack, 0 by neighbors, 1 by edge.",
+    ),
+  )
+  with_tool(() => {
+    expect forge(options) == CommandResult { stdout: "{saved}\n{inked}\n" }
+  })
+}
+
+test "a bad ink rule is refused by its name" with scenarios {
+  huge = "9".repeat(30)
+  with_tool(() => {
+    for reach in ["0", "11", "-1", huge] {
+      expect forge("--ink-crack {reach}") == refusal("--ink-crack must be 1 to 10")
+    }
+
+    for least in ["0", "9", "-1", huge] {
+      expect forge("--ink-neighbors {least}") == refusal("--ink-neighbors must be 1 to 8")
+    }
+
+    for width in ["0", "-1", "1000000.001"] {
+      expect forge("--ink-edge {width}") == refusal("--ink-edge must be 0.001 to 1000000")
+    }
+
+    for width in ["0.0005", "wide", huge] {
+      expect forge("--ink-edge {width}")
+        == refusal("--ink-edge has to be a number with at most 3 decimal places")
+    }
+
+    for option in ["--ink-crack", "--ink-neighbors"] {
+      expect forge("{option} 1.5") == refusal("{option} has to be an integer")
+    }
+
+    expect not io.exists("lot")
+  })
+}
+
+type Percentile = Int where 0 <= it <= 100
+
+// The edge's width is a share of 0.6 diameters, so that it suits a wafer of any size.
+data InkOrder { crack: Reach?, neighbors: Neighbors?, edge: Percentile? }
+  where crack is not none or neighbors is not none or edge is not none
+
+fn InkOrder.for_lot(self, order: Order) -> Chosen {
+  diameter = audit.micrometers(order.lengths().diameter)
+  edge = @edge.map(share => millimeters(1 + diameter * share * 6 / 1000))
+  Chosen { crack: @crack, neighbors: @neighbors, edge }
+}
+
+// They're in reverse, since the order of the options mustn't decide a die's reason.
+fn ink_options(chosen: Chosen) -> Text {
+  chosen.settings().reversed().map(setting => "--ink-{setting}").join(" ")
+}
+
+fn check_ink(wafer_count: Int, options: Str, chosen: Chosen) {
+  result = forge("{options} {ink_options(chosen)}")
+  expect result.exit_code == 0
+  answers = ink_model.answers(wafer_count, chosen)
+  expect result.stdout.lines()[1..] == [answers.line()]
+  expect audit.saved("ink.csv") == answers.csv()
+}
+
+test "the ink is what you get by applying the rules to the saved maps" (
+  order: Order,
+  ink: InkOrder,
+  bin: FailingBin,
+) with scenarios {
+  with_tool(
+    () => check_ink(order.wafers, "{order.options()} --crack-bin {bin.name}", ink.for_lot(order))
+  )
+}
+
+test "so is that of a wafer that's one die wide or high, has no passing die, or is full size"
+    with scenarios {
+  options = each(
+    "--die 200x2",
+    "--die 2x200",
+    "--die 20x20 --yield 0 --drift 0",
+    "--die 4x3 --recipe ramp --cracks 3",
+    "--diameter 1000000 --die 30000x20000 --edge-exclusion 0",
+  )
+  chosen = each(
+    Chosen { crack: 1, neighbors: 2, edge: "9.5" },
+    Chosen { crack: 10, neighbors: 8, edge: "1000000" },
+  )
+  with_tool(() => check_ink(1, options, chosen))
+}
+
+test "ink changes no byte of a lot's other files" (order: Order, ink: InkOrder, bin: FailingBin)
+    with scenarios {
+  with_tool(() => {
+    options = "{order.options()} --crack-bin {bin.number} --plant off-by-one"
+    plain = run_command("--out plain {options}")
+    expect plain.exit_code == 0
+    expect forge("{options} {ink_options(ink.for_lot(order))}").stdout.starts_with(plain.stdout)
+    for name in io.list_names("plain") { expect audit.saved(name) == plain_file(name) }
+  })
+}
+
+test "hiding cracks changes neither which dies are inked nor why" (
+  order: Order,
+  ink: InkOrder,
+  bin: FailingBin,
+) with scenarios {
+  with_tool(() => {
+    options = "{order.options()} --cracks 2 {ink_options(ink.for_lot(order))}"
+    expect forge("{options} --crack-bin {bin.number}") == run_command("--out plain {options}")
+    for name in ["ink.csv", "cracks.csv"] { expect audit.saved(name) == plain_file(name) }
   })
 }

@@ -61,7 +61,9 @@ pub fn save(lot: Lot, folder: Path, typed: Str) {
 
     tree.add_file("summary.csv", add => add(summary_csv.summary(lot.summary)))
     tree.add_file("key.csv", add => add(summary_csv.key(lot.key)))
-    if lot.crack_bin is not :crack {
+    is_inked = not lot.inks.is_empty()
+    if is_inked { tree.add_file("ink.csv", add => answers_csv.ink(lot, add)) }
+    if is_inked or lot.crack_bin is not :crack {
       tree.add_file("cracks.csv", add => answers_csv.cracks(lot, add))
     }
   })
