@@ -71,3 +71,19 @@ pub fn Answers.line(self) -> Text {
   noun = if @passing == 1 { "die" } else { "dies" }
   "Inked {@inked.size.with_commas()} of {@passing.with_commas()} passing {noun}: {reasons.join(", ")}."
 }
+
+// The ink map that goes with a saved probe map.
+pub fn Answers.text_map(self, wafer: Int, chosen: Chosen) -> Text {
+  name = "wafer-{wafer.zero_pad(2)}.txt"
+  var rows = audit.text_rows(name).map(row => copy row.bytes)
+  middle_row = rows.size / 2
+  middle_column = rows[0].size / 2
+  for die in @inked {
+    if die.wafer == wafer { rows[middle_row + die.row][middle_column + die.column] = '7' }
+  }
+
+  probed = audit.saved(name)
+  heading = probed.cut_text("map:").0
+    .replace("6=crack\n", "6=crack 7=inked\nink: {chosen.settings().join(" ")}\n")
+  "{heading}map:\n{rows.map(row => row.utf8_lossy()).join("\n")}\n"
+}

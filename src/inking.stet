@@ -1,5 +1,5 @@
 // Finds the passing dies that inking software should reject.
-import ./geometry { Geometry, Length, Site }
+import ./geometry { Geometry, Length, Site, short_text }
 import ./grids { Grid }
 import ./maps { Die }
 
@@ -12,6 +12,16 @@ pub type Neighbors = Int where 1 <= it <= max_neighbors
 // A rule that's none is off.
 pub data Rules { crack: Reach?, neighbors: Neighbors?, edge: Length? }
 
+pub Rules is Shown {
+  fn text(self) -> Text {
+    var settings = List<Text>()
+    if @crack is some(reach) { settings.push("crack={reach}") }
+    if @neighbors is some(least) { settings.push("neighbors={least}") }
+    if @edge is some(width) { settings.push("edge={short_text(width)}") }
+    settings.join(" ")
+  }
+}
+
 pub fn Rules.is_any_on(self) -> Bool {
   @crack is not none or @neighbors is not none or @edge is not none
 }
@@ -22,6 +32,18 @@ pub type Reason = crack | neighbors | edge
 // A wafer's ink. It has a reason for each of the wafer's dies, in their order, which is none for a
 // die that isn't inked.
 pub data Ink { rules: Rules, reasons: List<Reason?> }
+
+// It follows the bins' numbers, but it isn't a bin, since no tester reports it.
+pub const inked_mark = 7
+
+// The digit that a map shows for one of its dies. A probe map has no ink.
+pub fn mark(dies: [Die], ink: read Ink?, at: Int) -> Int {
+  if ink is some(inked) and inked.reasons[at] is not none {
+    inked_mark
+  } else {
+    dies[at].bin.number
+  }
+}
 
 // Returns the sites that are at most `reach` columns from a crack's die in their own row. Looking
 // up and down from a die then covers the whole square around it.

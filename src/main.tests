@@ -708,6 +708,9 @@ fn check_ink(wafer_count: Int, options: Str, chosen: Chosen) {
   answers = ink_model.answers(wafer_count, chosen)
   expect result.stdout.lines()[1..] == [answers.line()]
   expect audit.saved("ink.csv") == answers.csv()
+  for wafer in 1..=wafer_count {
+    expect audit.saved("ink-{wafer.zero_pad(2)}.txt") == answers.text_map(wafer, chosen)
+  }
 }
 
 test "the ink is what you get by applying the rules to the saved maps" (
@@ -756,5 +759,32 @@ test "hiding cracks changes neither which dies are inked nor why" (
     options = "{order.options()} --cracks 2 {ink_options(ink.for_lot(order))}"
     expect forge("{options} --crack-bin {bin.number}") == run_command("--out plain {options}")
     for name in ["ink.csv", "cracks.csv"] { expect audit.saved(name) == plain_file(name) }
+  })
+}
+
+test "a small wafer's ink map" with scenarios {
+  expected = """
+    wafer: 1
+    diameter_mm: 50
+    die_mm: 6.5x8
+    edge_exclusion_mm: 1
+    recipe: yield=100 drift=0 edge-loss=0 cracks=0
+    seed: 1
+    bins: 1=pass 2=open 3=short 4=leakage 5=speed 6=crack 7=inked
+    ink: crack=1 neighbors=4 edge=2.5
+    columns: 7
+    rows: 5
+    map:
+    ..717..
+    .11111.
+    7111117
+    .11111.
+    ..717..
+
+    """
+  with_tool(() => {
+    wafer = "--diameter 50 --die 6.5x8 --edge-exclusion 1 --recipe perfect"
+    expect forge("{wafer} --ink-edge 2.500 --ink-crack 1 --ink-neighbors 4").exit_code == 0
+    expect audit.saved("ink-01.txt") == expected
   })
 }

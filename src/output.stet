@@ -59,6 +59,12 @@ pub fn save(lot: Lot, folder: Path, typed: Str) {
       tree.add_file("{name}.svg", add => add(picture.render(lot.process, map)))
     }
 
+    for i, ink in lot.inks {
+      map = lot.maps[i]
+      name = "ink-{map.number.zero_pad(2)}"
+      tree.add_file("{name}.txt", add => add(map_text.render(lot.process, map, ink)))
+    }
+
     tree.add_file("summary.csv", add => add(summary_csv.summary(lot.summary)))
     tree.add_file("key.csv", add => add(summary_csv.key(lot.key)))
     is_inked = not lot.inks.is_empty()
