@@ -513,8 +513,10 @@ fn check_picture(name: Str) {
   svg = audit.saved("{name}.svg")
   for bin in Bin.all {
     count = rows.sum(row => row.count("{bin.number}"))
-    expect svg.lines()
-      .any(line => line.contains(">{bin.number} {bin.name}<") and line.ends_with(">{count}</text>"))
+    expect svg.lines().any(
+      line => line.contains(">{bin.number} {bin.name}<")
+        and line.ends_with(">{count.with_commas()}</text>")
+    )
   }
 }
 
@@ -702,6 +704,19 @@ fn ink_options(chosen: Chosen) -> Text {
   chosen.settings().reversed().map(setting => "--ink-{setting}").join(" ")
 }
 
+fn check_ink_picture(name: Str) {
+  check_picture(name)
+
+  marks = audit.text_rows("{name}.txt").join("").replace(".", "")
+  tenths = 1000 * marks.count("1") / marks.size
+  svg = audit.saved("{name}.svg")
+  expect svg.contains(">{tenths / 10}.{tenths % 10}% yield after inking<")
+  expect svg.lines().any(
+    line => line.contains(">7 inked<")
+      and line.ends_with(">{marks.count("7").with_commas()}</text>")
+  )
+}
+
 fn check_ink(wafer_count: Int, options: Str, chosen: Chosen) {
   result = forge("{options} {ink_options(chosen)}")
   expect result.exit_code == 0
@@ -710,6 +725,7 @@ fn check_ink(wafer_count: Int, options: Str, chosen: Chosen) {
   expect audit.saved("ink.csv") == answers.csv()
   for wafer in 1..=wafer_count {
     expect audit.saved("ink-{wafer.zero_pad(2)}.txt") == answers.text_map(wafer, chosen)
+    check_ink_picture("ink-{wafer.zero_pad(2)}")
   }
 }
 
@@ -787,4 +803,21 @@ test "a small wafer's ink map" with scenarios {
     expect forge("{wafer} --ink-edge 2.500 --ink-crack 1 --ink-neighbors 4").exit_code == 0
     expect audit.saved("ink-01.txt") == expected
   })
+}
+
+test "each ink rule saves all of the answers, even if it inks nothing" with scenarios {
+  rule = each("--ink-crack 1", "--ink-neighbors 1", "--ink-edge 0.001")
+  with_tool(() => {
+    expect forge("--recipe perfect --die 200x200 --wafers 2 {rule}").stdout
+      .ends_with("\nInked 0 of 2 passing dies: 0 by crack, 0 by neighbors, 0 by edge.\n")
+    expect saved_names()
+      == "cracks.csv ink-01.svg ink-01.txt ink-02.svg ink-02.txt ink.csv key.csv"
+        + " summary.csv wafer-01.svg wafer-01.txt wafer-02.svg wafer-02.txt"
+    expect audit.saved("ink.csv") == "wafer,column,row,zone,reason\n"
+    expect audit.saved("cracks.csv") == "wafer,crack,column,row\n"
+  })
+}
+
+test "whatever fails, a lot's answers are saved with it or not at all" with scenarios {
+  with_tool(() => check_all_or_nothing("--out lot --die 60x60 --ink-crack 1"))
 }

@@ -63,6 +63,7 @@ pub fn save(lot: Lot, folder: Path, typed: Str) {
       map = lot.maps[i]
       name = "ink-{map.number.zero_pad(2)}"
       tree.add_file("{name}.txt", add => add(map_text.render(lot.process, map, ink)))
+      tree.add_file("{name}.svg", add => add(picture.render(lot.process, map, ink)))
     }
 
     tree.add_file("summary.csv", add => add(summary_csv.summary(lot.summary)))

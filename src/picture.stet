@@ -2,6 +2,7 @@
 import markup
 import ./bins { Bin }
 import ./geometry { Geometry, Millimeters, short_text }
+import ./inking { Ink, inked_mark }
 import ./maps { Die, Process, WaferMap }
 import ./tallies { ZoneTallies }
 
@@ -15,6 +16,7 @@ table color(bin: Bin) -> Str {
   :crack   => "#7f1010"
 }
 
+const ink_color = "#000000"
 const partial_color = "#e9ecef"
 const rim_color = "#aab2bb"
 
@@ -31,17 +33,25 @@ fn pixels(geometry: Geometry, length: Int) -> F64 {
   F64(2 * wafer_radius) * F64(length) / F64(geometry.diameter.units)
 }
 
-// Returns a path for each bin, on a grid where a die is 1 by 1. Neighbors in a row share a
-// rectangle.
-fn bin_paths(dies: [Die]) -> List<Html> {
-  var outlines = Bin.all.map(_ => Text())
-  for run in dies.chunks_by(die => (die.site.row, die.bin)) {
-    first = run[0]
-    outlines[Int(first.bin)].add("M{first.site.column} {first.site.row}h{run.size}v1h-{run.size}z")
+// Returns a path for each bin, and one for any ink, on a grid where a die is 1 by 1. Neighbors in a
+// row share a rectangle.
+fn bin_paths(dies: [Die], ink: read Ink?) -> List<Html> {
+  var outlines = List.filled(inked_mark, Text()), start = 0
+  for end in 1..dies.size + 1 {
+    first = dies[start].site
+    mark = inking.mark(dies, ink, start)
+    if end < dies.size and dies[end].site.row == first.row and inking.mark(dies, ink, end) == mark {
+      continue
+    }
+
+    outlines[mark - 1].add("M{first.column} {first.row}h{end - start}v1h-{end - start}z")
+    start = end
   }
 
-  Bin.all.map(bin => """
-    <path id="bin-{bin.number}" fill="{color(bin)}" d="{outlines[Int(bin)]}"/>
+  var fills = Bin.all.map(bin => color(bin))
+  if ink is not none { fills.push(ink_color) }
+  List.filled_by(fills.size, at => """
+    <path id="bin-{at + 1}" fill="{fills[at]}" d="{outlines[at]}"/>
 
     """)
 }
@@ -65,7 +75,7 @@ fn scribe_lines(width: F64, height: F64) -> Text {
   path
 }
 
-fn wafer(geometry: Geometry, dies: [Die]) -> Html {
+fn wafer(geometry: Geometry, dies: [Die], ink: read Ink? = none) -> Html {
   width = pixels(geometry, geometry.die.width.units)
   height = pixels(geometry, geometry.die.height.units)
   usable = pixels(geometry, geometry.usable_radius()) / 2.0
@@ -74,7 +84,7 @@ fn wafer(geometry: Geometry, dies: [Die]) -> Html {
     <circle r="{wafer_radius}" fill="{rim_color}"/>
     <circle r="{usable.to_fixed(2)}" fill="{partial_color}"/>
     <g transform="scale({width} {height}) translate(-0.5 -0.5)" shape-rendering="crispEdges">
-    {bin_paths(dies)}</g>
+    {bin_paths(dies, ink)}</g>
     <g fill="none" stroke="#495057">
     <path d="{scribe_lines(width, height)}" stroke="#fff" stroke-opacity="0.7" stroke-width="0.8"/>
     <circle r="{(usable / 3.0).to_fixed(2)}" stroke-dasharray="2 5"/>
@@ -100,21 +110,28 @@ fn yield_text(passed: Int, total: Int) -> Text {
   "{tenths / 10}.{tenths % 10}%"
 }
 
-fn legend(process: Process, map: WaferMap) -> Html {
+fn legend(process: Process, map: WaferMap, ink: read Ink?) -> Html {
   geometry = process.geometry
   tally = ZoneTallies.of(map.dies)
-  rows: List<Html> = Bin.all.map(
+  inked = ink?.reasons.count(reason => reason is not none) else 0
+  passing = tally.count(none, :pass) - inked
+  after = if ink is not none { " after inking" } else { "" }
+  var rows: List<Html> = Bin.all.map(
     bin => legend_row(
       190 + 30 * Int(bin),
       color(bin),
       "{bin.number} {bin.name}",
-      tally.count(none, bin).with_commas(),
+      (if bin is :pass { passing } else { tally.count(none, bin) }).with_commas(),
     )
   )
+  if ink is not none {
+    rows.push(legend_row(370, ink_color, "{inked_mark} inked", inked.with_commas()))
+  }
+
   """
     <g transform="translate({legend_left} 0)" font-family="sans-serif" font-size="16" fill="#212529">
     <text y="70" font-size="28" font-weight="bold">Wafer {map.number}</text>
-    <text y="104" font-size="20">{yield_text(tally.count(none, :pass), map.dies.size)} yield</text>
+    <text y="104" font-size="20">{yield_text(passing, map.dies.size)} yield{after}</text>
     <text y="132">{map.dies.size.with_noun("whole die", "whole dies")}</text>
     {rows}{legend_row(400, partial_color, "partial dies", "no bin")}{legend_row(430, rim_color, "excluded edge", "")}<g font-size="14" fill="#5c636a">
     <text y="660">Dotted rings divide the zones.</text>
@@ -127,15 +144,15 @@ fn legend(process: Process, map: WaferMap) -> Html {
     """
 }
 
-pub fn render(process: Process, map: WaferMap) -> Text uses nothing {
+pub fn render(process: Process, map: WaferMap, ink: read Ink? = none) -> Text uses nothing {
   require not map.dies.is_empty()
 
   svg: Html = """
     <svg xmlns="http://www.w3.org/2000/svg" width="1080" height="800" viewBox="0 0 1080 800">
     <title>Wafer {map.number}</title>
     <rect width="1080" height="800" fill="#fff"/>
-    {wafer(process.geometry, map.dies)}
-    {legend(process, map)}
+    {wafer(process.geometry, map.dies, ink)}
+    {legend(process, map, ink)}
     </svg>
 
     """
