@@ -144,7 +144,7 @@ pub spec fn Site.is_before(self, other: Site) -> Bool {
   @row < other.row or (@row == other.row and @column < other.column)
 }
 
-proof fn whole_dies_are_in_range(geometry: Geometry, site: Site) {
+pub proof fn whole_dies_are_in_range(geometry: Geometry, site: Site) {
   require geometry.has_all_corners_inside(site)
   claim -geometry.last_column() <= site.column <= geometry.last_column()
   claim -geometry.last_row() <= site.row <= geometry.last_row()

@@ -96,6 +96,26 @@ pub fn forge(
   // The key has each requested error, of its kind and in the place that was named, and no other.
   claim if succeeds { has_just_the_errors(result.key, requests) }
 
+  // A die is inked exactly when it passed and a rule applies to it on its own wafer as probed. The
+  // crack bin has no part in that, so hiding cracks changes neither which dies are inked nor why.
+  claim if succeeds {
+    result.inks.size
+      == if rules == Rules { crack: none, neighbors: none, edge: none } { 0 } else { wafer_count }
+  }
+
+  claim if succeeds {
+    every i, ink in result.inks {
+      ink.rules == rules and ink.is_right_for(process.geometry, process.probe(i + 1).dies)
+    }
+  }
+
+  // Ink never covers up a failure on the map that's saved.
+  claim if succeeds {
+    every i, ink in result.inks {
+      every at, die in result.maps[i].dies { die.bin is :pass or ink.reasons[at] is none }
+    }
+  }
+
   sites = i128(wafer_count) * process.geometry.columns() * process.geometry.rows()
   if sites > max_sites { fail TooLarge { sites } }
 
