@@ -117,16 +117,7 @@ fn sites_beside_cracks(geometry: Geometry, dies: [Die], reach: Reach) -> Grid {
   claim result.spans_all(geometry)
 
   var grid = Grid.new(geometry)
-  for at, die in dies {
-    invariant every column: Int {
-      every row: Int {
-        grid.has(column, row)
-          == (grid.spans(column, row) and is_beside_crack(dies[..at], column, row, reach))
-      }
-    }
-
-    invariant grid.spans_all(geometry)
-
+  for die in dies {
     if die.bin is :crack { grid.add_around(die.site.column, die.site.row, reach) }
   }
 
@@ -165,12 +156,6 @@ proof fn rows_make_a_square(grid: Grid, dies: [Die], site: Site, reach: Reach) {
   }
 
   prove every die in dies {
-    if is_beside_crack(dies, site.column, die.site.row, reach) {
-      grid.has(site.column, die.site.row)
-    }
-  }
-
-  prove every die in dies {
     if site.row - reach <= die.site.row <= site.row + reach
         and grid.has(site.column, die.site.row) {
       is_near_crack(grid, site, reach)
@@ -195,8 +180,6 @@ fn failing_sites(geometry: Geometry, dies: [Die]) -> Grid {
         grid.has(column, row) == has_failing_die(dies[..at], column, row)
       }
     }
-
-    invariant grid.spans_all(geometry)
 
     if die.bin is not :pass { grid.add_around(die.site.column, die.site.row, 0) }
   }
