@@ -32,6 +32,8 @@ None.
   on the probe map, since the ink around them may change.
 - 7 is a mark on an ink map, and not a bin, so neither `--crack-bin` nor `--plant` takes it.
 - Answers never have a name that begins with `wafer-`.
+- `--crack-bin 6` hides nothing, so it saves no `cracks.csv` unless an ink rule is on.
+- The printed line's passing dies are those on the probe maps, whatever the summary reports.
 - A wafer's map doesn't depend on how many wafers its lot has.
 - An error changes only the counts that the key lists, and the totals above it stay true.
 - A planted error always changes its count, never makes it negative, and never shares a count with
