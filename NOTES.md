@@ -1,14 +1,19 @@
 # Notes
 
 ## Open questions about the spec
-None.
+- Should the key have a row for a total in which carried errors cancel out, such as one die too many
+  at the center and one too few at the edge? The ticket for `--carry` gives a row to each total that
+  an error reaches, but this total is right, and rule 4 says that the key lists no count that's
+  right. Rule 4 is kept: the total has no row, and isn't among the printed wrong counts.
 
 ## Rules that must always hold
 1. A die is on the map exactly when its farthest corner is within the usable radius. A die that's
    partly inside is never counted as whole.
 2. Every die has exactly one bin.
-3. Every count in the summary equals the count on its map, unless it's a planted error.
-4. Every planted error is in the key with its true value, and the key lists no count that's right.
+3. Every count in the summary equals the count on its map, unless it's a planted error, or a total
+   that `--carry` moved.
+4. Every planted error and every total that moved is in the key with its true value, and the key
+   lists no count that's right.
 5. The same options and seed produce the same bytes.
 6. A lot that's over a limit is refused at once, before any wafer is made, however large the numbers
    are. README.md gives the limits.
@@ -20,6 +25,10 @@ None.
 10. The ink maps, their pictures, the tables and the printed line all agree.
 11. Hiding cracks changes neither which dies are inked nor why.
 12. Ink changes no byte of the probe maps, their pictures, the summary or the key.
+13. With `--carry`, every total in the summary is the sum of the reported counts under it.
+14. `--carry` changes only the totals and their rows in the key. The same errors land on the same
+    counts with the same values as without it, and the maps, pictures, ink and cracks keep their
+    bytes.
 
 ## Other rules
 - Lengths are whole micrometers, up to a kilometer, so that corners are judged exactly. A finer or
@@ -35,7 +44,12 @@ None.
 - `--crack-bin 6` hides nothing, so it saves no `cracks.csv` unless an ink rule is on.
 - The printed line's passing dies are those on the probe maps, whatever the summary reports.
 - A wafer's map doesn't depend on how many wafers its lot has.
-- An error changes only the counts that the key lists, and the totals above it stay true.
+- An error changes only the counts that the key lists. Without `--carry`, the totals above it stay
+  true.
+- A carried row has the lowest number of all the errors that reach its total, even if another of them
+  cancels that one.
+- `--carry` refuses an error in a total before any wafer is made. A `--plant` that can't be read, or
+  a lot that's too large, is refused as that first.
 - A planted error always changes its count, never makes it negative, and never shares a count with
   another. If they can't all be placed, the run fails, and none is skipped.
 - A refusal names an error that doesn't fit by itself, or else the first that finds no room with
