@@ -3,8 +3,9 @@
 import ./counts { Count, Place, has_no_place_twice }
 import ./mistakes { Kind }
 
-// A mistake that takes two bins has the same `number` on both of its lines.
-pub data Planted { number: Int, kind: Kind, reported: Int }
+// A mistake that takes two bins has the same `number` on both of its lines. A total that errors
+// were carried into has no `kind`, since that isn't one that can be asked for.
+pub data Planted { number: Int, kind: Kind?, reported: Int }
 
 pub data KeyEntry { place: Place, true_count: Int, error: Planted }
 

@@ -26,9 +26,10 @@ pub fn key(entries: [KeyEntry]) -> Text uses nothing {
   out.write_row(place_columns + ["reported_count", "true_count", "error", "kind"])
   for entry in entries {
     error = entry.error
+    kind = error.kind?.label else "carried"
     out.write_row(
       place_cells(entry.place)
-        + ["{error.reported}", "{entry.true_count}", "{error.number}", "{error.kind.label}"]
+        + ["{error.reported}", "{entry.true_count}", "{error.number}", "{kind}"]
     )
   }
 
