@@ -1,5 +1,6 @@
 // Makes all that's known about a lot of wafers.
 import ./bins { FailingBin }
+import ./carrying
 import ./counts { Count, has_every_place, has_no_place_twice, is_on_maps }
 import ./inking { Ink, Rules }
 import ./maps { Process, WaferMap, WaferNumber }
@@ -20,6 +21,9 @@ pub const max_sites = 100_000_000
 // `sites` is the lot's wafers times a map's columns and rows, which may not fit in an Int.
 pub data TooLarge { sites: i128 }
 
+// `request` is the position of the first one that's for totals, which can't be carried.
+pub data InTotals { request: Int }
+
 spec fn is_within_limits(process: Process, wafer_count: Int) -> Bool {
   wafer_count <= 10_000
     and process.recipe.cracks <= 100
@@ -33,6 +37,7 @@ pub fn forge(
   requests: [Request],
   crack_bin: FailingBin,
   rules: Rules,
+  carry: Bool,
 ) -> Lot uses nothing {
   claim if requests.is_empty() and is_within_limits(process, wafer_count) { succeeds }
 
@@ -118,6 +123,9 @@ pub fn forge(
 
   sites = i128(wafer_count) * process.geometry.columns() * process.geometry.rows()
   if sites > max_sites { fail TooLarge { sites } }
+  if carry and requests.find_where(request => request.is_for_totals()) is some(at) {
+    fail InTotals { request: at }
+  }
 
   var wafers = List<WaferMap>(), inks = List<Ink>()
   for i in 0..wafer_count {
@@ -127,7 +135,8 @@ pub fn forge(
   }
 
   var rng = process.rng(:planting)
-  summary = planting.plant(counts.count_all(wafers), requests, edit rng)
+  var summary = planting.plant(counts.count_all(wafers), requests, edit rng)
+  if carry { carrying.carry(edit summary) }
   key = summary.key()
   proof planting.key_has_what_was_planted(summary, key, requests)
   Lot { process, crack_bin, maps: wafers, inks, summary: summary.reported(), key }

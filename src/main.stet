@@ -6,7 +6,7 @@ import system
 import ./bins { FailingBin }
 import ./geometry { DieSize, Geometry, Length, Margin, Site }
 import ./inking { Neighbors, Reach, Reason, Rules, max_neighbors, max_reach }
-import ./lots { Lot, TooLarge, max_sites }
+import ./lots { InTotals, Lot, TooLarge, max_sites }
 import ./maps { Process, WaferNumber, max_wafers }
 import ./output
 import ./planting { GaveUp, NoRoom, Request }
@@ -40,6 +40,7 @@ data Options {
   cracks: Cracks?,             // how many crack trails each wafer has
   crack_bin: Text = "6",       // the failing bin that dies on a crack get, by number or name
   plant: List<Text>,           // an error to plant in the summary
+  carry: Bool,                 // carry each error, which has to be in a zone, into its totals
   ink_crack: Reach?,           // ink passing dies within this many columns and rows of a crack
   ink_neighbors: Neighbors?,   // ink passing dies with at least this many failing neighbors
   ink_edge: Length?,           // ink passing dies that a rim this much wider would exclude
@@ -121,9 +122,13 @@ fn Options.forge(self) -> Lot {
 
   wanted = @requests()
   rules = Rules { crack: @ink_crack, neighbors: @ink_neighbors, edge: @ink_edge }
-  lots.forge(process, @wafers, wanted, crack_bin, rules) catch e {
+  lots.forge(process, @wafers, wanted, crack_bin, rules, @carry) catch e {
     fail match e {
       TooLarge(lot) => size_refusal(lot)
+      InTotals(total) => @refusal(
+        total.request,
+        "--carry needs zone=center, zone=middle or zone=edge, and no wafer=all",
+      )
       NoRoom(full) => @refusal(full.request, "too few counts can take this error")
       GaveUp(tight) => @refusal(tight.request, "gave up looking for room for this among the others")
     }

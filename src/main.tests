@@ -821,3 +821,86 @@ test "each ink rule saves all of the answers, even if it inks nothing" with scen
 test "whatever fails, a lot's answers are saved with it or not at all" with scenarios {
   with_tool(() => check_all_or_nothing("--out lot --die 60x60 --ink-crack 1"))
 }
+
+test "a carried error has a row in the key for each of its totals" with scenarios {
+  expected = """
+    wafer,zone,bin,bin_name,reported_count,true_count,error,kind
+    1,edge,6,crack,0,6,1,dropped
+    1,all,6,crack,3,9,1,carried
+    all,edge,6,crack,0,6,1,carried
+    all,all,6,crack,3,9,1,carried
+
+    """
+  with_tool(() => {
+    wafer = "--diameter 100 --die 8x10 --recipe ramp"
+    expect forge("{wafer} --plant dropped,zone=edge,bin=crack --carry")
+      == CommandResult { stdout: "Saved 1 wafer of 71 dies, and a summary with 4 wrong counts.\n" }
+    expect audit.saved("key.csv") == expected
+  })
+}
+
+test "the printed number of wrong counts includes the carried ones" with scenarios {
+  (options, stdout) = each(
+    (
+      "--wafers 25 --seed 42 --carry --plant swapped,wafer=7,zone=middle",
+      "Saved 25 wafers of 2,155 dies, and a summary with 8 wrong counts.\n",
+    ),
+    (
+      "--wafers 2 --carry --plant dropped,wafer=1,zone=edge,bin=pass --plant dropped,wafer=2,zone=edge,bin=pass",
+      "Saved 2 wafers of 2,155 dies, and a summary with 6 wrong counts.\n",
+    ),
+    (
+      "--wafers 3 --recipe perfect --carry --plant doubled,zone=center,bin=1,times=3 --plant doubled,wafer=2,zone=edge,bin=1",
+      "Saved 3 wafers of 2,155 dies, and a summary with 10 wrong counts.\n",
+    ),
+    (
+      "--wafers 3 --seed 7 --recipe scratched --crack-bin leakage --ink-crack 2 --ink-neighbors 2 --plant misbinned,zone=edge,bin=leakage --carry",
+      "Saved 3 wafers of 2,155 dies, and a summary with 8 wrong counts.\nInked 1,838 of 5,644 passing dies: 1,475 by crack, 363 by neighbors, 0 by edge.\n",
+    ),
+    ("--wafers 2 --carry", "Saved 2 wafers of 2,155 dies, and a summary with 0 wrong counts.\n"),
+  )
+  with_tool(() => { expect forge(options) == CommandResult { stdout } })
+}
+
+// Perfect wafers have the same counts, so one's loss is just what the other gains.
+test "the lot's totals aren't in the key when errors on two wafers cancel out" with scenarios {
+  expected = """
+    wafer,zone,bin,bin_name,reported_count,true_count,error,kind
+    1,center,1,pass,0,1,1,dropped
+    1,all,1,pass,0,1,1,carried
+    2,center,1,pass,2,1,2,doubled
+    2,all,1,pass,2,1,2,carried
+
+    """
+  with_tool(() => {
+    errors = "--plant dropped,wafer=1,zone=center --plant doubled,wafer=2,zone=center"
+    expect forge("--wafers 2 --die 200x200 --recipe perfect --carry {errors}")
+      == CommandResult { stdout: "Saved 2 wafers of 1 die, and a summary with 4 wrong counts.\n" }
+    expect audit.saved("key.csv") == expected
+    expect audit.saved("summary.csv").contains("\nall,all,1,pass,2\n")
+  })
+}
+
+test "with --carry, the first error that's for a total is refused" with scenarios {
+  (options, first) = each(
+    ("--carry --plant off-by-one,zone=edge --plant swapped", "swapped"),
+    ("--wafers 2 --plant doubled,wafer=all,zone=edge --carry", "\"doubled,wafer=all,zone=edge\""),
+    ("--carry --plant dropped,zone=all --plant swapped", "\"dropped,zone=all\""),
+    ("--carry --plant dropped,zone=edge,times=99 --plant doubled,wafer=1", "\"doubled,wafer=1\""),
+  )
+  with_tool(() => {
+    expect forge(options) == refusal(
+      "--plant {first}: --carry needs zone=center, zone=middle or zone=edge, and no wafer=all"
+    )
+    expect not io.exists("lot")
+  })
+}
+
+test "--carry takes no value, and carried isn't a kind to plant" with scenarios {
+  with_tool(() => {
+    expect forge("--carry=yes") == refusal("--carry doesn't take a value")
+    expect forge("--carry --plant carried,zone=edge") == refusal(
+      "--plant \"carried,zone=edge\": the kind has to be off-by-one, transposed, dropped, doubled, misbinned or swapped"
+    )
+  })
+}

@@ -22,6 +22,8 @@ pub data Request {
   times: Times = 1,
 }
 
+pub fn Request.is_for_totals(self) -> Bool { @zone is none or @wafers is :whole_lot }
+
 // `request` is a position in the list of requests. It doesn't fit, by itself or with those before
 // it.
 pub data NoRoom { request: Int }
