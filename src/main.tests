@@ -8,6 +8,7 @@ import server/scenarios {
 }
 import ./audit
 import ./bins { Bin }
+import ./carry_model
 import ./counts { Count, Place }
 import ./geometry { Zone }
 import ./ink_model { Chosen }
@@ -902,5 +903,63 @@ test "--carry takes no value, and carried isn't a kind to plant" with scenarios 
     expect forge("--carry --plant carried,zone=edge") == refusal(
       "--plant \"carried,zone=edge\": the kind has to be off-by-one, transposed, dropped, doubled, misbinned or swapped"
     )
+  })
+}
+
+// Makes a lot with and without --carry, and compares every file.
+fn check_carry(wafer_count: Int, options: Str) {
+  plain = run_command("--out plain {options}")
+  result = forge("{options} --carry")
+  if plain.exit_code != 0 {
+    expect plain.stderr.contains("too few counts can take this error") and result == plain
+    return
+  }
+
+  expect result.exit_code == 0 and io.list_names("lot") == io.list_names("plain")
+  for name in io.list_names("plain") {
+    expect audit.saved(name) == match name {
+      "summary.csv" => carry_model.summary(plain_file(name))
+      "key.csv" => carry_model.key(plain_file("summary.csv"), plain_file(name))
+      else => plain_file(name)
+    }
+  }
+
+  // The key has just the counts that a recount of the maps finds wrong.
+  key = audit.saved("key.csv")
+  wrong = audit.wrong_counts(wafer_count)
+  expect key.lines()[1..].map(line => line.split(',').list()[..6].join(",")) == wrong
+  expect result.stdout.contains("with {wrong.size.with_noun("wrong count", "wrong counts")}.\n")
+  expect result.stdout.lines()[1..] == plain.stdout.lines()[1..]
+}
+
+type FewWishes = List<Wish> where it.size <= 3
+
+test "--carry adds up the reported counts, and changes nothing else" (
+  order: Order,
+  drawn: FewWishes,
+  bin: FailingBin,
+  ink: InkOrder?,
+) with scenarios {
+  // --carry refuses the errors that are for totals.
+  wishes = drawn.map(wish => Wish {
+    ..wish,
+    zone: wish.zone else :edge,
+    pick: if wish.pick is :whole_lot { :any_wafer } else { wish.pick },
+  })
+
+  inking = ink.map(rules => ink_options(rules.for_lot(order))) else ""
+  errors = plant_options(wishes, order.wafers)
+  with_tool(
+    () => check_carry(order.wafers, "{order.options()} --crack-bin {bin.name} {inking} {errors}")
+  )
+}
+
+// Off-by-one errors often cancel out, and here they share most of the totals.
+test "so it does in a lot that's crowded with errors of every kind" with scenarios {
+  errors = Kind.all.map(kind => "--plant {kind.label},zone=edge,times=2")
+    + ["center", "middle"].map(zone => "--plant off-by-one,zone={zone},times=20")
+  with_tool(() => {
+    check_carry(4, "--wafers 4 --die 12x10 --recipe ramp --seed {each(1..=6)} {errors.join(" ")}")
+    expect io.exists("lot")
   })
 }
