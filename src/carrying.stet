@@ -1,6 +1,8 @@
 // Carries each error into the totals above it, as a tester does when it adds up its own counts.
-import ./counts { Place }
-import ./summaries { KeyEntry, Planted, Summary }
+import ./counts { Place, adds_up, sum_under }
+import ./summaries { Planted, Summary }
+
+part proofs/carrying
 
 // How far errors move a total, and the lowest of their numbers.
 data Shift { dies: Int, number: Int }
@@ -14,24 +16,62 @@ fn totals_above(place: Place) -> [Place; 3] {
   ]
 }
 
-// Has each total that an error reaches.
-fn shifts_from(key: [KeyEntry]) -> Map<Place, Shift> {
-  var shifts = Map<Place, Shift>()
-  for entry in key {
-    for total in totals_above(entry.place) {
-      edit shift = shifts.get_or_insert(total, Shift { dies: 0, number: entry.error.number })
-      shift.dies += entry.error.reported - entry.true_count
-      shift.number = min(shift.number, entry.error.number)
+// Adds one error to the totals above its place.
+fn shift_totals(edit shifts: Map<Place, Shift>, place: Place, error: Shift) {
+  proved require not place.is_total()
+  claim every total: Place {
+    had = (old shifts).get(total)
+    if place.is_under(total) {
+      is_added(had, error, shifts.get(total))
+    } else {
+      shifts.get(total) == had
     }
+  }
+
+  for total in totals_above(place) {
+    edit shift = shifts.get_or_insert(total, Shift { dies: 0, number: error.number })
+    shift.dies += error.dies
+    shift.number = min(shift.number, error.number)
+  }
+}
+
+// Has each total that an error reaches.
+fn shifts_in(summary: Summary) -> Map<Place, Shift> {
+  proved require has_true_totals(summary)
+  claim are_shifts(result, summary, summary.truth.size)
+
+  var shifts = Map<Place, Shift>()
+  for line, count in summary.truth {
+    invariant are_shifts(shifts, summary, line)
+
+    error = summary.errors[line] else continue
+    shift = Shift { dies: error.reported - count.dies, number: error.number }
+    shift_totals(edit shifts, count.place, shift)
   }
 
   shifts
 }
 
-// No error may have been planted in a total.
 pub fn carry(edit summary: Summary) {
-  shifts = shifts_from(summary.key())
+  proved require has_true_totals(summary), adds_up(summary.truth)
+  proved require every count in summary.truth { count.dies >= 0 }
+  claim is_carried_from(old summary, summary) and adds_up(summary.reported())
+
+  spec before = summary
+  shifts = shifts_in(summary)
   for line in 0..summary.truth.size {
+    invariant is_carried_from(before, summary)
+    invariant every later in line..summary.truth.size {
+      summary.errors[later] == before.errors[later]
+    }
+
+    invariant every done in 0..line {
+      place = summary.truth[done].place
+      if place.is_total() {
+        summary.reported()[done].dies == sum_under(before.reported(), place)
+      }
+    }
+
     count = summary.truth[line]
     shift = shifts.get(count.place) else continue
 

@@ -38,6 +38,28 @@ pub spec fn has_no_place_twice(counts: [Count]) -> Bool {
   }
 }
 
+pub spec fn Place.is_total(self) -> Bool { @wafer is none or @zone is none }
+
+// Whether this is one zone of one wafer, and a total takes it in.
+pub spec fn Place.is_under(self, total: Place) -> Bool {
+  not @is_total()
+    and total.is_total()
+    and total.bin == @bin
+    and (total.wafer is none or total.wafer == @wafer)
+    and (total.zone is none or total.zone == @zone)
+}
+
+pub spec fn sum_under(counts: [Count], total: Place) -> Int {
+  counts.sum(count => if count.place.is_under(total) { count.dies } else { 0 })
+}
+
+// Whether each total is the sum of the counts under it.
+pub spec fn adds_up(counts: [Count]) -> Bool {
+  every count in counts {
+    if count.place.is_total() { count.dies == sum_under(counts, count.place) }
+  }
+}
+
 // Whether the six bins of each wafer and zone are next to each other, in order.
 pub spec fn has_bins_together(counts: [Count]) -> Bool {
   every i, count in counts {
@@ -75,6 +97,22 @@ proof fn full_lists_have_each_place_once(counts: [Count], wafer_count: Size) {
   }
 }
 
+// How many of a wafer's dies a total takes in, from the zones on the wafer's lines before `end`.
+spec fn share_of(total: Place, wafer: WaferNumber?, dies: [Die], end: Int) -> Int {
+  share_in(:center, total, wafer, dies, end)
+    + share_in(:middle, total, wafer, dies, end)
+    + share_in(:edge, total, wafer, dies, end)
+}
+
+spec fn share_in(zone: Zone, total: Place, wafer: WaferNumber?, dies: [Die], end: Int) -> Int {
+  place = Place { wafer, zone, bin: total.bin }
+  if place.is_under(total) and place.line_in_wafer() < end {
+    count_of(dies, zone, total.bin)
+  } else {
+    0
+  }
+}
+
 const zones: [Zone?; 4] = [:center, :middle, :edge, none]
 
 // Returns a count for each zone and bin. A zone's bins are together, in order.
@@ -85,10 +123,19 @@ fn counts_in(tally: ZoneTallies, wafer: WaferNumber?, dies: ProofOnly<List<Die>>
   }
 
   claim result.size == 24 and every i, count in result { count.place.line_in_wafer() == i }
+  claim every total: Place { sum_under(result, total) == share_of(total, wafer, dies, 24) }
 
   var counts = List<Count>()
   for zone in zones {
+    invariant every total: Place {
+      sum_under(counts, total) == share_of(total, wafer, dies, counts.size)
+    }
+
     for bin in Bin.all {
+      invariant every total: Place {
+        sum_under(counts, total) == share_of(total, wafer, dies, counts.size)
+      }
+
       counts.push(Count { place: Place { wafer, zone, bin }, dies: tally.count(zone, bin) })
       proof tallies.counts_are_exact(tally, dies, zone, bin)
     }
@@ -97,22 +144,55 @@ fn counts_in(tally: ZoneTallies, wafer: WaferNumber?, dies: ProofOnly<List<Die>>
   counts
 }
 
+// How many dies of these maps a total takes in.
+spec fn dies_under(maps: [WaferMap], total: Place) -> Int {
+  if not total.is_total() or not total.is_in_lot(maps.size) { return 0 }
+  if total.wafer is some(number) {
+    count_of(maps[number - 1].dies, total.zone, total.bin)
+  } else {
+    count_of(all_dies(maps), total.zone, total.bin)
+  }
+}
+
+proof fn each_wafer_adds_its_share(maps: [WaferMap], wafer: WaferNumber, total: Place) {
+  require wafer <= maps.size
+  claim dies_under(maps[..wafer], total)
+    == dies_under(maps[..wafer - 1], total) + share_of(total, wafer, maps[wafer - 1].dies, 24)
+
+  dies = maps[wafer - 1].dies
+  prove all_dies(maps[..wafer]) == all_dies(maps[..wafer - 1]) + dies
+  prove count_of(all_dies(maps[..wafer]), total.zone, total.bin)
+    == count_of(all_dies(maps[..wafer - 1]), total.zone, total.bin)
+      + count_of(dies, total.zone, total.bin)
+  prove count_of(dies, none, total.bin)
+    == count_of(dies, :center, total.bin)
+      + count_of(dies, :middle, total.bin)
+      + count_of(dies, :edge, total.bin)
+}
+
 // Returns each wafer's counts, and then the lot's.
 pub fn count_all(maps: [WaferMap]) -> List<Count> {
   claim every count in result { is_on_maps(maps, count.place, count.dies) }
   claim has_every_place(result, maps.size) and has_no_place_twice(result)
-  claim has_bins_together(result)
+  claim has_bins_together(result) and adds_up(result)
 
   var counts = List<Count>(), lot = ZoneTallies.of([]), total = 0
   for at, map in maps {
     invariant lot.are_for(all_dies(maps[..at])) and total == all_dies(maps[..at]).size <= max_count
     invariant every count in counts { is_on_maps(maps, count.place, count.dies) }
     invariant counts.size == 24 * at and are_in_order(counts, maps.size)
+    invariant every place: Place { sum_under(counts, place) == dies_under(maps[..at], place) }
 
     total += map.dies.size
     if total > max_count { panic("that many dies don't fit in memory") }
     wafer = ZoneTallies.of(map.dies)
     counts.append(counts_in(wafer, at + 1, proof_only(map.dies)))
+    prove every place: Place {
+      sum_under(counts, place) == dies_under(maps[..at + 1], place)
+    } by {
+      each_wafer_adds_its_share(maps, at + 1, place)
+    }
+
     proof tallies.sums_are_exact(lot, all_dies(maps[..at]), wafer, map.dies)
     lot += wafer
   }
