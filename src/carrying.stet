@@ -1,8 +1,18 @@
 // Carries each error into the totals above it, as a tester does when it adds up its own counts.
 import ./counts { Place, adds_up, sum_under }
-import ./summaries { Planted, Summary }
+import ./summaries { KeyEntry, Planted, Summary }
 
 part proofs/carrying
+
+// Whether a row is for a total, and has the lowest number of the key's errors that reach it.
+pub spec fn has_lowest_number(key: [KeyEntry], total: KeyEntry) -> Bool {
+  (any row in key {
+    row.place.is_under(total.place) and row.error.number == total.error.number
+  })
+    and every row in key {
+      if row.place.is_under(total.place) { total.error.number <= row.error.number }
+    }
+}
 
 // How far errors move a total, and the lowest of their numbers.
 data Shift { dies: Int, number: Int }

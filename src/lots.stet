@@ -1,11 +1,11 @@
 // Makes all that's known about a lot of wafers.
 import ./bins { FailingBin }
-import ./carrying
-import ./counts { Count, has_every_place, has_no_place_twice, is_on_maps }
+import ./carrying { has_lowest_number }
+import ./counts { Count, adds_up, has_every_place, has_no_place_twice, is_on_maps }
 import ./inking { Ink, Rules }
 import ./maps { Process, WaferMap, WaferNumber }
 import ./planting { Request, has_just_the_errors }
-import ./summaries { KeyEntry, is_listed, lists_no_place_twice }
+import ./summaries { KeyEntry, Summary, is_listed, lists_no_place_twice }
 
 pub data Lot {
   process: Process,
@@ -28,6 +28,12 @@ spec fn is_within_limits(process: Process, wafer_count: Int) -> Bool {
   wafer_count <= 10_000
     and process.recipe.cracks <= 100
     and wafer_count * process.geometry.grid_size() <= 100_000_000
+}
+
+// The summary before any error is carried.
+fn with_errors(process: Process, wafers: [WaferMap], requests: [Request]) -> Summary {
+  var rng = process.rng(:planting)
+  planting.plant(counts.count_all(wafers), requests, edit rng)
 }
 
 // This reads no clock, file or outside randomness, so its arguments decide the whole lot.
@@ -101,6 +107,30 @@ pub fn forge(
   // The key has each requested error, of its kind and in the place that was named, and no other.
   claim if succeeds { has_just_the_errors(result.key, requests) }
 
+  // Carrying is refused just when an error is asked for in a total, and before any wafer is made.
+  claim (fails InTotals)
+    == (carry
+      and is_within_limits(process, wafer_count)
+      and any request in requests { request.zone is none or request.wafers is :whole_lot })
+  claim if fails InTotals { Process.probe never called }
+
+  // No tool can find a carried error by adding up the summary.
+  claim if succeeds and carry { adds_up(result.summary) }
+
+  // The carried rows are those of the totals, and each has the lowest number that reaches it.
+  claim if succeeds {
+    every row in result.key {
+      row.is_carried() == (carry and row.place.is_total())
+        and (not row.is_carried() or has_lowest_number(result.key, row))
+    }
+  }
+
+  // The same errors land on the same counts, with the same values, whether or not they're carried.
+  claim if succeeds {
+    with_errors(process, result.maps, requests)
+      .has_key(result.key.filter(row => not row.is_carried()))
+  }
+
   // A die is inked exactly when it passed and a rule applies to it on its own wafer as probed. The
   // crack bin has no part in that, so hiding cracks changes neither which dies are inked nor why.
   claim if succeeds {
@@ -134,10 +164,15 @@ pub fn forge(
     wafers.push(probed.with_cracks_in(crack_bin))
   }
 
-  var rng = process.rng(:planting)
-  var summary = planting.plant(counts.count_all(wafers), requests, edit rng)
+  prove every map in wafers { wafers.size * map.dies.size <= max_sites }
+  prove every i, ink in inks { ink.reasons.size == wafers[i].dies.size }
+
+  var summary = with_errors(process, wafers, requests)
+  spec planted = summary
+  proof planting.nothing_is_carried_yet(planted, requests)
   if carry { carrying.carry(edit summary) }
   key = summary.key()
-  proof planting.key_has_what_was_planted(summary, key, requests)
+  proof planting.key_has_what_was_planted(planted, summary, key, requests)
+  proof if carry { carrying.key_has_what_was_carried(planted, summary, key) }
   Lot { process, crack_bin, maps: wafers, inks, summary: summary.reported(), key }
 }

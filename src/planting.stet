@@ -2,6 +2,7 @@
 import random
 import ./arrangements { Need, Spot }
 import ./bins { Bin }
+import ./carrying { has_true_totals, is_carried_from }
 import ./counts { Count, Place, has_bins_together }
 import ./geometry { Zone }
 import ./maps { WaferNumber }
@@ -60,12 +61,13 @@ spec fn are_a_pair(first: KeyEntry, second: KeyEntry) -> Bool {
     and second.error.reported - second.true_count == first.true_count - first.error.reported
 }
 
-// Whether the key's rows with this number are one error that a request asks for, and no more.
+// Whether the key's rows with this number are one error that a request asks for, and no more,
+// besides the totals that it's carried into.
 spec fn has_error(key: [KeyEntry], number: Int, request: Request) -> Bool {
   any first in key {
     any second in key {
       request.is_met_by(first, second) and every row in key {
-        (row.error.number == number) == (row == first or row == second)
+        (row.error.number == number and not row.is_carried()) == (row == first or row == second)
       }
     }
   }

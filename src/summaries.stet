@@ -12,6 +12,7 @@ pub data KeyEntry { place: Place, true_count: Int, error: Planted }
 pub spec fn KeyEntry.truth(self) -> Count { Count { place: @place, dies: @true_count } }
 pub spec fn KeyEntry.reported(self) -> Count { Count { place: @place, dies: @error.reported } }
 pub spec fn KeyEntry.is_error(self) -> Bool { @error.reported != @true_count }
+pub spec fn KeyEntry.is_carried(self) -> Bool { @error.kind is none }
 
 pub spec fn is_listed(reported: Count, key: [KeyEntry]) -> Bool {
   any entry in key { entry.reported() == reported }

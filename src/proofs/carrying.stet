@@ -1,4 +1,4 @@
-// The terms that say what carrying does to a summary's lines.
+// The terms that say what carrying does to a summary's lines, and a lemma about its key.
 part of carrying
 
 pub spec fn has_true_totals(summary: Summary) -> Bool {
@@ -54,5 +54,12 @@ pub spec fn is_carried_from(before: Summary, after: Summary) -> Bool {
         and after.errors[line] is some(error)
         and error.kind is none
         and is_lowest_under(before, before.truth.size, count.place, error.number))
+  }
+}
+
+pub proof fn key_has_what_was_carried(before: Summary, after: Summary, key: [KeyEntry]) {
+  require has_true_totals(before), is_carried_from(before, after), after.has_key(key)
+  claim every row in key {
+    if row.place.is_total() { row.is_carried() and has_lowest_number(key, row) }
   }
 }

@@ -151,11 +151,66 @@ proof fn requests_stay_planted(
   }
 }
 
-proof fn key_has_error(summary: Summary, key: [KeyEntry], number: Int, request: Request) {
-  require summary.has_key(key), is_planted(summary, number, request)
+proof fn each_number_has_a_request(requests: [Request], end: Int, number: Int) {
+  require 0 <= end <= requests.size, 1 <= number <= error_count(requests[..end])
+  claim any at in 0..end { is_number_of(requests, at, number) }
+
+  if number <= error_count(requests[..end - 1]) {
+    each_number_has_a_request(requests, end - 1, number)
+  } else {
+    prove is_number_of(requests, end - 1, number)
+  }
+}
+
+// Whether any error on a line has a kind, and is in a total only if some request is for totals.
+spec fn is_requested(summary: Summary, requests: [Request], line: Int) -> Bool {
+  0 <= line < summary.truth.size
+    and if summary.errors[line] is some(error) {
+      error.kind is not none
+        and (not summary.truth[line].place.is_total()
+          or any request in requests { request.is_for_totals() })
+    } else {
+      true
+    }
+}
+
+proof fn error_is_requested(summary: Summary, requests: [Request], line: Int) {
+  require are_all_planted(summary, requests), 0 <= line < summary.truth.size
+  claim is_requested(summary, requests, line)
+
+  if summary.errors[line] is some(error) {
+    each_number_has_a_request(requests, requests.size, error.number)
+    prove has_number(summary, line, error.number)
+    prove any request in requests { is_planted(summary, error.number, request) }
+  }
+}
+
+pub proof fn nothing_is_carried_yet(summary: Summary, requests: [Request]) {
+  require are_all_planted(summary, requests)
+  claim every error in summary.errors {
+    if error is some(planted) { planted.kind is not none }
+  }
+
+  claim has_true_totals(summary) or any request in requests { request.is_for_totals() }
+
+  prove every line in 0..summary.truth.size { is_requested(summary, requests, line) } by {
+    error_is_requested(summary, requests, line)
+  }
+}
+
+proof fn key_has_error(
+  summary: Summary,
+  carried: Summary,
+  key: [KeyEntry],
+  number: Int,
+  request: Request,
+) {
+  require is_carried_from(summary, carried),
+    carried.has_key(key),
+    is_planted(summary, number, request)
   claim has_error(key, number, request)
 
-  // The error's lines are rows of the key, and no other row has its number.
+  // The error's lines are rows of the key, and only carried rows share its number.
   prove every i in 0..summary.truth.size {
     every j in 0..summary.truth.size {
       if is_planted_on(summary, number, request, i, j) { has_error(key, number, request) }
@@ -166,14 +221,21 @@ proof fn key_has_error(summary: Summary, key: [KeyEntry], number: Int, request: 
       second = row_of(summary.truth[j], second_error)
       prove key.has(first) and key.has(second)
       prove every row in key {
-        (row.error.number == number) == (row == first or row == second)
+        (row.error.number == number and not row.is_carried()) == (row == first or row == second)
       }
     }
   }
 }
 
-pub proof fn key_has_what_was_planted(summary: Summary, key: [KeyEntry], requests: [Request]) {
-  require summary.has_key(key), are_all_planted(summary, requests)
+pub proof fn key_has_what_was_planted(
+  summary: Summary,
+  carried: Summary,
+  key: [KeyEntry],
+  requests: [Request],
+) {
+  require is_carried_from(summary, carried),
+    carried.has_key(key),
+    are_all_planted(summary, requests)
   claim has_just_the_errors(key, requests)
 
   prove every at in 0..requests.size {
@@ -182,6 +244,6 @@ pub proof fn key_has_what_was_planted(summary: Summary, key: [KeyEntry], request
       has_error(key, number, requests[at])
     }
   } by {
-    key_has_error(summary, key, number, requests[at])
+    key_has_error(summary, carried, key, number, requests[at])
   }
 }
