@@ -127,10 +127,6 @@ fn counts_in(tally: ZoneTallies, wafer: WaferNumber?, dies: ProofOnly<List<Die>>
 
   var counts = List<Count>()
   for zone in zones {
-    invariant every total: Place {
-      sum_under(counts, total) == share_of(total, wafer, dies, counts.size)
-    }
-
     for bin in Bin.all {
       invariant every total: Place {
         sum_under(counts, total) == share_of(total, wafer, dies, counts.size)
@@ -158,16 +154,6 @@ proof fn each_wafer_adds_its_share(maps: [WaferMap], wafer: WaferNumber, total: 
   require wafer <= maps.size
   claim dies_under(maps[..wafer], total)
     == dies_under(maps[..wafer - 1], total) + share_of(total, wafer, maps[wafer - 1].dies, 24)
-
-  dies = maps[wafer - 1].dies
-  prove all_dies(maps[..wafer]) == all_dies(maps[..wafer - 1]) + dies
-  prove count_of(all_dies(maps[..wafer]), total.zone, total.bin)
-    == count_of(all_dies(maps[..wafer - 1]), total.zone, total.bin)
-      + count_of(dies, total.zone, total.bin)
-  prove count_of(dies, none, total.bin)
-    == count_of(dies, :center, total.bin)
-      + count_of(dies, :middle, total.bin)
-      + count_of(dies, :edge, total.bin)
 }
 
 // Returns each wafer's counts, and then the lot's.

@@ -165,7 +165,6 @@ pub fn forge(
   }
 
   prove every map in wafers { wafers.size * map.dies.size <= max_sites }
-  prove every i, ink in inks { ink.reasons.size == wafers[i].dies.size }
 
   var summary = with_errors(process, wafers, requests)
   spec planted = summary

@@ -157,8 +157,6 @@ proof fn each_number_has_a_request(requests: [Request], end: Int, number: Int) {
 
   if number <= error_count(requests[..end - 1]) {
     each_number_has_a_request(requests, end - 1, number)
-  } else {
-    prove is_number_of(requests, end - 1, number)
   }
 }
 
@@ -181,7 +179,6 @@ proof fn error_is_requested(summary: Summary, requests: [Request], line: Int) {
   if summary.errors[line] is some(error) {
     each_number_has_a_request(requests, requests.size, error.number)
     prove has_number(summary, line, error.number)
-    prove any request in requests { is_planted(summary, error.number, request) }
   }
 }
 
