@@ -1,0 +1,21 @@
+#!/bin/sh
+# Runs the built program, $PROGRAM, with errors that crowd a large lot.
+set -eu
+export LC_ALL=C
+
+same() {
+  [ "$2" = "$3" ] || { echo "$1: expected '$2', but got '$3'"; exit 1; }
+}
+
+# These take five of each wafer's six totals.
+crowd() {
+  "$PROGRAM" --out "lot-$1" --wafers "$1" --plant "misbinned,bin=1,times=$1" \
+    --plant "misbinned,times=$1" --plant "off-by-one,bin=2,times=$1" 2>&1
+}
+
+# Teams keep their seeds. The search finds room in the first of these lots, and jostling in the other.
+"$PROGRAM" --out searched --wafers 25 --die 30x30 \
+  --plant misbinned,bin=1,times=25 --plant off-by-one,bin=2,times=25 > /dev/null
+same "the checksum for 25 wafers" "2530110478 14100" "$(cat searched/summary.csv searched/key.csv | cksum)"
+crowd 4000 > /dev/null
+same "the checksum for 4,000 wafers" "866975847 2844539" "$(cat lot-4000/summary.csv lot-4000/key.csv | cksum)"
