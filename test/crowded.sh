@@ -19,3 +19,8 @@ crowd() {
 same "the checksum for 25 wafers" "2530110478 14100" "$(cat searched/summary.csv searched/key.csv | cksum)"
 crowd 4000 > /dev/null
 same "the checksum for 4,000 wafers" "866975847 2844539" "$(cat lot-4000/summary.csv lot-4000/key.csv | cksum)"
+
+same "5,000 wafers" "Saved 5,000 wafers of 2,155 dies, and a summary with 25,000 wrong counts." \
+  "$(crowd 5000)"
+same "10,000 wafers" "Saved 10,000 wafers of 2,155 dies, and a summary with 50,000 wrong counts." \
+  "$(crowd 10000)"
