@@ -155,6 +155,31 @@ test "errors that are known to fit a large lot are planted" (
   expect plant(truth, requests, edit rng) succeeds
 }
 
+// Each seed draws errors that fill one wafer, and asks for that many on each wafer of the lot.
+test "errors that fit each wafer are planted, however many wafers there are" {
+  set_time_limit(120s)
+  var rng = random.new(each(0..6))
+  wafer_count = each(100, 10_000)
+  counts: List<Size> = [91, 42, 23, 14, 15, 16]
+  pairs = [Kind.misbinned, Kind.swapped].map(kind => Wish {
+    kind,
+    pick: :any_wafer,
+    zone: none,
+    bin: none,
+    times: 1,
+  })
+
+  wishes = rival_wishes(3, edit rng).map(wish => Wish { ..wish, pick: :any_wafer }) + pairs
+  var requests = List<Request>()
+  for at, times in fill(truth_of_lot([counts]), 1, wishes, edit rng) {
+    if times > 0 {
+      requests.push(Request { ..request_of(wishes[at], wafer_count), times: times * wafer_count })
+    }
+  }
+
+  expect plant(truth_of_lot(List.filled(wafer_count, counts)), requests, edit rng) succeeds
+}
+
 type FewWafers = Int where 1 <= it <= 2
 
 // Each of these has room by itself, so a refusal has several to choose from.
