@@ -18,10 +18,10 @@ pub data OverLimit {}
 const usual_work_limit = 10_000_000
 
 // Spots compete only within a group of lines, which are the bins of one wafer and zone.
-fn Spot.group(self) -> Int { @line / Bin.all.size }
+pub fn Spot.group(self) -> Int { @line / Bin.all.size }
 
 // A bit for each line of its group that a spot takes.
-fn Spot.bits(self) -> Int {
+pub fn Spot.bits(self) -> Int {
   (1 << (@line % Bin.all.size)) | (1 << (@partner % Bin.all.size))
 }
 

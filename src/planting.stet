@@ -6,6 +6,7 @@ import ./carrying { has_true_totals, is_carried_from }
 import ./counts { Count, Place, has_bins_together }
 import ./geometry { Zone }
 import ./maps { WaferNumber }
+import ./merging { SharedSpots }
 import ./mistakes { Kind }
 import ./summaries { KeyEntry, Planted, Summary }
 
@@ -24,6 +25,12 @@ pub data Request {
 }
 
 pub fn Request.is_for_totals(self) -> Bool { @zone is none or @wafers is :whole_lot }
+
+pub fn Request.once(self) -> Request { Request { ..self, times: 1 } }
+
+pub fn Request.need(self) -> Need {
+  Need { times: @times, lines_each: if @kind.takes_two_bins { 2 } else { 1 } }
+}
 
 // `request` is a position in the list of requests. It doesn't fit, by itself or with those before
 // it.
@@ -250,15 +257,37 @@ fn try_planting(
   summary
 }
 
-// Returns the spots of an arrangement of the first `count` requests, or else refuses the last of
-// them.
-fn arrange_first(count: Int, spots: [Spot], needs: [Need], edit rng: random.Rng) -> List<Spot> {
-  own = spots.filter(spot => spot.request < count)
-  found = arrangements.find(own, needs[..count], edit rng) catch _ {
-    fail GaveUp { request: count - 1 }
+// Returns each spot that one of a request's errors could take if it were the only one.
+fn Candidates.spots(self, truthful: Summary, requests: [Request]) -> List<Spot> {
+  proved require can_take_errors(truthful.truth), @are_for(requests, truthful.truth)
+
+  var spots = List<Spot>()
+  for line in @lines {
+    for way in ways_to_plant(truthful, requests[@request].kind, line) {
+      spots.push(Spot { request: @request, line, partner: last_line(way) })
+    }
   }
 
-  found else fail NoRoom { request: count - 1 }
+  // The ways that differ only in what they report are next to each other.
+  spots.dedup()
+  spots
+}
+
+fn shared_spots(
+  truthful: Summary,
+  requests: [Request],
+  all_candidates: [Candidates],
+) -> SharedSpots {
+  proved require can_take_errors(truthful.truth)
+  proved require are_candidates_for(all_candidates, requests, truthful.truth)
+
+  var shared = Map<Request, List<Spot>>()
+  for candidates in all_candidates {
+    request = requests[candidates.request].once()
+    if not shared.has(request) { shared[request] = candidates.spots(truthful, requests) }
+  }
+
+  shared
 }
 
 // Returns the spots of an arrangement that fits every request, or else refuses the first request
@@ -272,36 +301,18 @@ fn arrange(
   proved require can_take_errors(truthful.truth)
   proved require are_candidates_for(all_candidates, requests, truthful.truth)
 
-  var spots = Set<Spot>()
-  for candidates in all_candidates {
-    for line in candidates.lines {
-      for way in ways_to_plant(truthful, requests[candidates.request].kind, line) {
-        spots.add(Spot { request: candidates.request, line, partner: last_line(way) })
-      }
-    }
+  // Merged requests are cheaper to arrange, but kept seeds need whatever this search finds. So it
+  // has to come first, with its spots in this order.
+  var spots = List<Spot>()
+  for candidates in all_candidates { spots.append(candidates.spots(truthful, requests)) }
+  found = arrangements.find(spots, requests.map(request => request.need()), edit rng) catch _ {
+    return merging.arrange(requests, shared_spots(truthful, requests, all_candidates), edit rng)
   }
 
-  needs = requests.map(request => Need {
-    times: request.times,
-    lines_each: if request.kind.takes_two_bins { 2 } else { 1 },
-  })
-
-  arrange_first(needs.size, spots.keys(), needs, edit rng) catch e {
-    // The first `fitting` requests fit, and the first `refused` don't.
-    var fitting = 0, refused = needs.size, refusal = e
-    while refused - fitting > 1 {
-      middle = (fitting + refused) / 2
-      _ = arrange_first(middle, spots.keys(), needs, edit rng) catch earlier {
-        refused = middle
-        refusal = earlier
-        continue
-      }
-
-      fitting = middle
-    }
-
-    fail refusal
-  }
+  if found is some(arrangement) { return arrangement }
+  last = requests.size - 1
+  _ = merging.arrange(requests[..last], shared_spots(truthful, requests, all_candidates), edit rng)
+  fail NoRoom { request: last }
 }
 
 fn Candidates.narrowed_to(self, spots: [Spot]) -> Candidates {

@@ -1,0 +1,74 @@
+// Arranges requests that differ only in `times` as if they were one, so that the cost doesn't grow
+// with how many of them there are. Like the search, this only proposes.
+import random
+import ./arrangements { Need, Spot }
+import ./packing
+import ./planting { GaveUp, NoRoom, Request }
+
+// The spots that alike requests share. The keys come from `Request.once`.
+pub type SharedSpots = Map<Request, List<Spot>>
+
+// Returns a spot for each error of the requests at `positions`, or none if there's no way to fit
+// them all.
+fn arrange_some(
+  requests: [Request],
+  positions: [Int],
+  shared: SharedSpots,
+  edit rng: random.Rng,
+) -> List<Spot>? {
+  // For each merged request, `owners` has the position of the request behind each of its errors.
+  var spots = List<Spot>(), needs = List<Need>(), owners = List<List<Int>>()
+  for request, alike in positions.group_by(at => requests[at].once()) {
+    own = shared.get(request) else panic("each request has its spots")
+    for spot in own { spots.push(Spot { ..spot, request: needs.size }) }
+    needs.push(Need { ..request.need(), times: alike.sum(at => requests[at].times) })
+    owners.push(alike.flat_map(at => List.filled(requests[at].times, at)))
+  }
+
+  // Packing is quick in a large lot, but only the search can tell that there's no room.
+  found = packing.pack(spots, needs, edit rng) catch _ {
+    try arrangements.find(spots, needs, edit rng)
+  }
+
+  found.map(spot => Spot {
+    ..spot,
+    request: owners[spot.request].pop() else panic("there's one spot for each error"),
+  })
+}
+
+// Returns a spot for each error, or else refuses the last request.
+fn try_arranging(requests: [Request], shared: SharedSpots, edit rng: random.Rng) -> List<Spot> {
+  var spots = List<Spot>()
+
+  // Errors in different zones never compete.
+  for _, positions in List.filled_by(requests.size, at => at).group_by(at => requests[at].zone) {
+    found = arrange_some(requests, positions, shared, edit rng) catch _ {
+      fail GaveUp { request: requests.size - 1 }
+    }
+
+    spots.append(found else fail NoRoom { request: requests.size - 1 })
+  }
+
+  spots
+}
+
+// Returns a spot for each error, or else refuses the first request that finds no room with those
+// before it.
+pub fn arrange(requests: [Request], shared: SharedSpots, edit rng: random.Rng) -> List<Spot> {
+  try_arranging(requests, shared, edit rng) catch e {
+    // The first `fitting` requests fit, and the first `refused` don't.
+    var fitting = 0, refused = requests.size, refusal = e
+    while refused - fitting > 1 {
+      middle = (fitting + refused) / 2
+      _ = try_arranging(requests[..middle], shared, edit rng) catch earlier {
+        refused = middle
+        refusal = earlier
+        continue
+      }
+
+      fitting = middle
+    }
+
+    fail refusal
+  }
+}
