@@ -507,6 +507,42 @@ test "a refusal names an error that's in the conflict" with scenarios {
   })
 }
 
+const one_of_each = "--plant off-by-one --plant transposed --plant dropped --plant doubled --plant misbinned --plant swapped"
+
+fn forge_among_others(errors: Str) -> CommandResult {
+  options = errors.words().map(error => "--plant {error}").join(" ")
+  forge("--wafers 25 {one_of_each} {options}")
+}
+
+test "a plain clash among other errors is refused as too few counts" with scenarios {
+  (errors, named) = each(
+    ("dropped,wafer=1,bin=1 doubled,wafer=1,bin=1", "doubled,wafer=1,bin=1"),
+    ("swapped,wafer=3,times=2 misbinned,wafer=3,times=2 off-by-one", "misbinned,wafer=3,times=2"),
+    ("dropped,wafer=all,bin=1 doubled,wafer=all,bin=1", "doubled,wafer=all,bin=1"),
+    ("dropped,bin=crack,times=25 doubled,wafer=7,bin=crack", "doubled,wafer=7,bin=crack"),
+  )
+  with_tool(() => {
+    expect forge_among_others(errors)
+      == refusal("--plant \"{named}\": too few counts can take this error")
+    expect not io.exists("lot")
+  })
+}
+
+test "errors that stop just short of a plain clash are planted" with scenarios {
+  (errors, wrong) = each(
+    ("swapped,wafer=3,times=2 misbinned,wafer=3", 14),
+    (
+      "dropped,bin=crack,times=24 doubled,wafer=7,bin=crack doubled,wafer=all,bin=crack doubled,zone=edge,bin=crack",
+      35,
+    ),
+  )
+  with_tool(() => {
+    expect forge_among_others(errors) == CommandResult {
+      stdout: "Saved 25 wafers of 2,155 dies, and a summary with {wrong} wrong counts.\n",
+    }
+  })
+}
+
 fn check_picture(name: Str) {
   rows = audit.text_rows("{name}.txt")
   expect audit.picture_rows("{name}.svg", rows[0].size, rows.size) == rows
