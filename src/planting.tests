@@ -135,6 +135,23 @@ fn rival_wishes(count: WishCount, edit rng: random.Rng) -> List<Wish> {
   })
 }
 
+// Asks for as many of each wish as one arrangement that crowds the lot has.
+fn fitting_requests(
+  truth: [Count],
+  wafer_count: WaferNumber,
+  wishes: [Wish],
+  edit rng: random.Rng,
+) -> List<Request> {
+  var requests = List<Request>()
+  for at, times in fill(truth, wafer_count, wishes, edit rng) {
+    if times > 0 {
+      requests.push(Request { ..request_of(wishes[at], wafer_count), times })
+    }
+  }
+
+  requests
+}
+
 // These lots are too large to try every arrangement, so the errors are made from a known one.
 test "errors that are known to fit a large lot are planted" (
   wafer_count: WaferCount,
@@ -144,15 +161,49 @@ test "errors that are known to fit a large lot are planted" (
   var rng = random.new(seed)
   truth =
     truth_of_lot(List.filled_by(wafer_count, _ => List.filled_by(6, _ => Size(rng.below(24)))))
-  wishes = rival_wishes(wish_count, edit rng)
-  var requests = List<Request>()
-  for at, times in fill(truth, wafer_count, wishes, edit rng) {
-    if times > 0 {
-      requests.push(Request { ..request_of(wishes[at], wafer_count), times })
-    }
+  requests = fitting_requests(truth, wafer_count, rival_wishes(wish_count, edit rng), edit rng)
+  expect plant(truth, requests, edit rng) succeeds
+}
+
+type Clash = on_a_wafer | in_the_totals | in_a_bin
+
+// Returns a request for one more error than the others leave room for. It fits any count.
+fn one_too_many(clash: Clash, others: [Request], wafer_count: WaferNumber, bin: Bin) -> Request {
+  if clash is :in_a_bin {
+    rivals = others.filter(other => other.bin == bin and other.wafers is not :whole_lot)
+    times = wafer_count + 1 - rivals.sum(rival => rival.times)
+    return Request { kind: :off_by_one, bin, times }
   }
 
-  expect plant(truth, requests, edit rng) succeeds
+  wafers: Wafers = if clash is :on_a_wafer { :numbered(wafer_count) } else { :whole_lot }
+  taken = others
+    .filter(other => other.wafers == wafers)
+    .sum(rival => if rival.kind is :misbinned | :swapped { 2 * rival.times } else { rival.times })
+  Request { kind: :off_by_one, wafers, times: 7 - taken }
+}
+
+// The errors before the clash are known to fit, though they crowd the lot.
+test "a plain clash is refused as that, whatever comes before and after it" (
+  wafer_count: WaferCount,
+  wish_count: WishCount,
+  seed: u64,
+) {
+  var rng = random.new(seed)
+  totals = truth_of([910, 420, 230, 140, 150, 160])
+    .map(count => Count { ..count, place: Place { ..count.place, wafer: none } })
+  truth = truth_of_lot(
+    List.filled_by(wafer_count, _ => List.filled_by(6, _ => Size(rng.below(24))))
+  ) + totals
+
+  var wishes = rival_wishes(wish_count, edit rng)
+  for at, wish in rival_wishes(4, edit rng) {
+    wishes.push(Wish { ..wish, pick: if at < 2 { :last_wafer } else { :whole_lot } })
+  }
+
+  before = fitting_requests(truth, wafer_count, wishes, edit rng)
+  clash = one_too_many(each(Clash.all), before, wafer_count, Bin.all[rng.below(4)])
+  requests = before + [clash, Request { kind: :off_by_one, times: 9 }]
+  expect plant(truth, requests, edit rng) fails NoRoom { request: before.size }
 }
 
 // Each seed draws errors that fill one wafer, and asks for that many on each wafer of the lot.
@@ -170,13 +221,8 @@ test "errors that fit each wafer are planted, however many wafers there are" {
   })
 
   wishes = rival_wishes(3, edit rng).map(wish => Wish { ..wish, pick: :any_wafer }) + pairs
-  var requests = List<Request>()
-  for at, times in fill(truth_of_lot([counts]), 1, wishes, edit rng) {
-    if times > 0 {
-      requests.push(Request { ..request_of(wishes[at], wafer_count), times: times * wafer_count })
-    }
-  }
-
+  requests = fitting_requests(truth_of_lot([counts]), 1, wishes, edit rng)
+    .map(request => Request { ..request, times: request.times * wafer_count })
   expect plant(truth_of_lot(List.filled(wafer_count, counts)), requests, edit rng) succeeds
 }
 

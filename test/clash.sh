@@ -30,3 +30,8 @@ refused() {
 }
 
 refused doubled,wafer=1,bin=1 --plant dropped,wafer=1,bin=1 --plant doubled,wafer=1,bin=1
+
+# The cost is the same for the other kind of plain clash, and after errors that are hard to fit.
+refused dropped,zone=edge,bin=2 --plant misbinned,zone=edge,bin=1,times=10000 \
+  --plant misbinned,zone=edge,times=10000 --plant off-by-one,zone=edge,bin=2,times=10000 \
+  --plant dropped,zone=edge,bin=2 --plant swapped,wafer=all
