@@ -3,6 +3,7 @@ import random
 import ./arrangements { Need, Spot }
 import ./bins { Bin }
 import ./carrying { has_true_totals, is_carried_from }
+import ./clashes { Demands }
 import ./counts { Count, Place, has_bins_together }
 import ./geometry { Zone }
 import ./maps { WaferNumber }
@@ -290,6 +291,41 @@ fn shared_spots(
   shared
 }
 
+// Returns the position of the first request that makes a plain clash with those before it.
+// `all_candidates` has to be in the order of the requests.
+fn first_plain_clash(truthful: Summary, requests: [Request], all_candidates: [Candidates]) -> Int? {
+  proved require can_take_errors(truthful.truth)
+  proved require are_candidates_for(all_candidates, requests, truthful.truth)
+  claim if all_candidates.is_empty() { result is none }
+
+  var demands = Demands.new(Set.of(truthful.truth.filter_map(count => count.place.wafer)).size)
+  for candidates in all_candidates {
+    request = requests[candidates.request]
+    fits = demands.add_to_bin(request)
+      and (request.wafers is :any_one
+        or demands.add_to_group(request, candidates.spots(truthful, requests)))
+    if not fits { return candidates.request }
+  }
+
+  none
+}
+
+// Refuses the request at `at`, which is known not to fit with those before it, unless one of those
+// already finds no room.
+fn refuse(
+  at: Int,
+  truthful: Summary,
+  requests: [Request],
+  all_candidates: [Candidates],
+  edit rng: random.Rng,
+) -> never {
+  proved require can_take_errors(truthful.truth)
+  proved require are_candidates_for(all_candidates, requests, truthful.truth)
+
+  _ = merging.arrange(requests[..at], shared_spots(truthful, requests, all_candidates), edit rng)
+  fail NoRoom { request: at }
+}
+
 // Returns the spots of an arrangement that fits every request, or else refuses the first request
 // that finds no room with those before it.
 fn arrange(
@@ -309,10 +345,7 @@ fn arrange(
     return merging.arrange(requests, shared_spots(truthful, requests, all_candidates), edit rng)
   }
 
-  if found is some(arrangement) { return arrangement }
-  last = requests.size - 1
-  _ = merging.arrange(requests[..last], shared_spots(truthful, requests, all_candidates), edit rng)
-  fail NoRoom { request: last }
+  found else refuse(requests.size - 1, truthful, requests, all_candidates, edit rng)
 }
 
 fn Candidates.narrowed_to(self, spots: [Spot]) -> Candidates {
@@ -352,6 +385,10 @@ pub fn plant(take truth: List<Count>, requests: [Request], edit rng: random.Rng)
     if lines.size < request.times { fail NoRoom { request: at } }
     all_candidates.push(Candidates { request: at, lines, first_number })
     first_number += request.times
+  }
+
+  if first_plain_clash(truthful, requests, all_candidates) is some(at) {
+    refuse(at, truthful, requests, all_candidates, edit rng)
   }
 
   // One request can take the only count that suits another. So those with the fewest lines to spare

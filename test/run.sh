@@ -72,8 +72,14 @@ refused '"dropped,bin=1,times=13": too few counts can take this error' \
   --plant doubled,bin=1,times=13 --plant dropped,bin=1,times=13 \
   --plant off-by-one,times=9 --plant misbinned,times=9
 
-# Here the errors before them make too many arrangements to try. The search stops by itself, and
-# doesn't claim that there's no room.
-refused '"dropped,bin=1,times=13": gave up looking for room for this among the others' \
+# That's a plain clash, so errors before them make no difference either.
+refused '"dropped,bin=1,times=13": too few counts can take this error' \
   --plant off-by-one,times=9 --plant misbinned,times=9 \
   --plant doubled,bin=1,times=13 --plant dropped,bin=1,times=13
+
+# A perfect wafer has one count that can be doubled or dropped, so the last three don't fit here. But
+# that isn't plain, and those before them make too many arrangements to try. The search stops by
+# itself, and doesn't claim that there's no room.
+refused '"dropped,times=9": gave up looking for room for this among the others' --recipe perfect \
+  --plant off-by-one,times=9 --plant off-by-one,bin=2,times=9 --plant off-by-one,bin=3,times=9 \
+  --plant misbinned,times=8 --plant doubled,times=9 --plant dropped,times=9
