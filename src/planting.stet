@@ -285,7 +285,11 @@ fn shared_spots(
   var shared = Map<Request, List<Spot>>()
   for candidates in all_candidates {
     request = requests[candidates.request].once()
-    if not shared.has(request) { shared[request] = candidates.spots(truthful, requests) }
+    if shared.has(request) { continue }
+
+    // A pair of lines takes the same room either way round, so one spot for it is enough.
+    spots = candidates.spots(truthful, requests)
+    shared[request] = Map.of(spots, spot => ((spot.group(), spot.bits()), spot)).values()
   }
 
   shared
