@@ -153,6 +153,18 @@ test "a link to an empty folder is refused as a link" with scenarios {
   })
 }
 
+const is_anothers = "--out belongs to another user, so give a new folder inside it"
+
+test "another user's empty folder is refused as theirs, and a new one inside it gets the lot"
+    with scenarios {
+  with_tool(() => {
+    file_details.make_folder("lot", 0o777)
+    file_details.chown("lot", 1234, none)
+    expect forge("--die 60x60") == unsaved(is_anothers)
+    expect run_command("--out lot/mine --die 60x60").exit_code == 0
+  })
+}
+
 const is_taken = "it already exists, and --out has to be new or empty"
 
 // Puts each kind of thing that --out could name in a folder.
