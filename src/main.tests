@@ -181,6 +181,18 @@ fn furnish(folder: Path) {
   file_details.make_symlink("to-itself", "{folder}/to-itself")
   file_details.make_symlink("/", "{folder}/to-root")
 
+  io.make_folders("{folder}/their-empty")
+  io.make_folders("{folder}/their-full")
+  io.save("{folder}/their-full/notes", "theirs")
+  io.save("{folder}/their-file", "theirs")
+  for name in ["their-empty", "their-full", "their-file"] {
+    file_details.chown("{folder}/{name}", 1234, none)
+  }
+
+  file_details.make_symlink("their-empty", "{folder}/to-theirs")
+  io.make_folders("{folder}/in-their-group")
+  file_details.chown("{folder}/in-their-group", none, 1234)
+
   // A killed run may have left its unfinished lot beside any of them.
   for name in io.list_names(folder) {
     file_details.make_folder("{folder}/.partial-tree-of-{name}", 0o700)
@@ -211,8 +223,9 @@ test "however --out is spelled, a refusal gives the real reason and changes noth
     with scenarios {
   (names, reason) = each(
     (". .. empty/. empty/.. full/. missing/. to-empty/. to-empty/..", needs_name),
-    ("to-empty to-full to-file to-nothing to-link to-itself to-root", is_link),
-    ("full file", is_taken),
+    ("to-empty to-full to-file to-nothing to-link to-itself to-root to-theirs", is_link),
+    ("full file their-full their-file", is_taken),
+    ("their-empty", is_anothers),
   )
   with_furnished_folders(() => {
     before = everything()
@@ -236,7 +249,17 @@ test "a folder that can't be entered isn't taken for a link" with scenarios {
 }
 
 test "however it's spelled, a new or empty folder gets the lot" with scenarios {
-  name = each("lot", ".lot", "lot.", "..lot", "...", "empty", "to-empty/lot")
+  name = each(
+    "lot",
+    ".lot",
+    "lot.",
+    "..lot",
+    "...",
+    "empty",
+    "to-empty/lot",
+    "in-their-group",
+    "their-empty/lot",
+  )
   out = each(spellings(name))
   with_furnished_folders(() => {
     expect run_command("--out {out} --die 200x200").exit_code == 0
