@@ -3,7 +3,7 @@ import file_details
 import file_trees
 import io
 import system
-import unix { FileInfo }
+import unix { FileInfo, Process }
 import ./answers_csv
 import ./lots { Lot }
 import ./map_text
@@ -14,6 +14,7 @@ pub table Unfit | message: LogLine {
   unnamed       | "--out can't end in . or .., so give the folder by its own name"
   link          | "--out can't be a link, so give the folder itself"
   hidden        | "access is denied, perhaps for this reason: --out can't be a link, so give the folder itself"
+  anothers      | "--out belongs to another user, so give a new folder inside it"
 }
 
 // A lot is renamed into place, so the path's last part has to be the folder's own name. `typed` is
@@ -32,13 +33,16 @@ fn check_fit(folder: Path, typed: Str) {
     return
   }
 
-  kind = details?.kind else return
-  if kind is :link { fail Unfit.link }
+  found = details else return
+  if found.kind is :link { fail Unfit.link }
 
-  // The save would refuse this too, but only after clearing away what a killed run left beside it.
-  // It's left to judge a folder that can't be listed.
-  is_taken = kind is not :folder or not (io.list_names(folder) catch _ { return }).is_empty()
+  // The save would refuse these too, but only after clearing away what a killed run left beside
+  // them. A folder that can't be listed is judged here only by its owner.
+  is_taken = found.kind is not :folder or not (io.list_names(folder).is_empty() catch _ { true })
   if is_taken { fail io.Error { path: last_part, reason: :exists } }
+
+  // Replacing it would take it from its owner.
+  if found.user != Process.user() { fail Unfit.anothers }
 }
 
 // The folder appears whole or not at all, and replaces nothing. Otherwise one run's maps could end
