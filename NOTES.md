@@ -1,10 +1,7 @@
 # Notes
 
 ## Open questions about the spec
-- Should the key have a row for a total in which carried errors cancel out, such as one die too many
-  at the center and one too few at the edge? The ticket for `--carry` gives a row to each total that
-  an error reaches, but this total is right, and rule 4 says that the key lists no count that's
-  right. Rule 4 is kept: the total has no row, and isn't among the printed wrong counts.
+None.
 
 ## Rules that must always hold
 1. A die is on the map exactly when its farthest corner is within the usable radius. A die that's

@@ -953,6 +953,27 @@ test "the lot's totals aren't in the key when errors on two wafers cancel out" w
   })
 }
 
+// Unlike errors on two wafers, these cancel out in the wafer's total too, on the first seed.
+test "a total in which carried errors cancel out isn't counted as wrong" with scenarios {
+  (seed, wrong) = each((1, 4), (3, 6))
+  with_tool(() => {
+    errors = "--plant off-by-one,zone=center,bin=1 --plant off-by-one,zone=edge,bin=1"
+    expect forge("--seed {seed} --carry {errors}") == CommandResult {
+      stdout: "Saved 1 wafer of 2,155 dies, and a summary with {wrong} wrong counts.\n",
+    }
+  })
+}
+
+// README.md warns of this lot.
+test "the key shows an error that puts dies in a bin that no map has" with scenarios {
+  with_tool(() => {
+    expect forge(
+      "--wafers 3 --seed 3 --crack-bin leakage --carry --plant swapped,zone=edge"
+    ).exit_code == 0
+    expect audit.saved("key.csv").lines().has("all,all,6,crack,75,0,1,carried")
+  })
+}
+
 test "with --carry, the first error that's for a total is refused" with scenarios {
   (options, first) = each(
     ("--carry --plant off-by-one,zone=edge --plant swapped", "swapped"),
