@@ -1,7 +1,10 @@
 # Notes
 
 ## Open questions about the spec
-None.
+- Is `--out` ever on a disk that gives a user's own files another owner, such as NFS that squashes
+  root, or an SMB mount with a fixed owner? An empty folder there is refused as another user's, though
+  the save could replace it. Only beginning the save would tell the two apart, and that changes the
+  folder above, against rule 8. A new folder still works there.
 
 ## Rules that must always hold
 1. A die is on the map exactly when its farthest corner is within the usable radius. A die that's
@@ -26,6 +29,7 @@ None.
 14. `--carry` changes only the totals and their rows in the key. The same errors land on the same
     counts with the same values as without it, and the maps, pictures, ink and cracks keep their
     bytes.
+15. "Too few counts can take this error" is said only when no arrangement of the errors fits.
 
 ## Other rules
 - Lengths are whole micrometers, up to a kilometer, so that corners are judged exactly. A finer or
@@ -49,13 +53,13 @@ None.
   a lot that's too large, is refused as that first.
 - A planted error always changes its count, never makes it negative, and never shares a count with
   another. If they can't all be placed, the run fails, and none is skipped.
-- A refusal names an error that doesn't fit by itself, or else the first that finds no room with
-  those before it. "Too few counts can take this error" means that no arrangement of them fits.
-- The search for room has a limit, and past it the message is "gave up looking for room". That's
-  nearly always a real conflict, unless the errors take almost every count of a large lot.
+- A `--plant` is refused ahead of the others if fewer counts suit it than its `times`. Any other
+  refusal goes by their order, so a clash that isn't plain is named ahead of a later one that is.
+- Errors that fit each wafer aren't refused just because the lot has more wafers.
 - Planting errors changes no map.
 - An empty `--out` folder is replaced, so that a lot appears whole. A shell that's inside it doesn't
   see the files until it enters it again.
+- Another user's folder that can't be listed is refused as theirs, since it may be empty.
 - An `--out` that ends in `.` or `..` is told to use the folder's "own name", and one that's a link,
   wherever it points, that it can't be a "link". Final slashes make no difference, and a link earlier
   in the path is followed. A refusal of the other options comes first.
