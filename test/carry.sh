@@ -1,11 +1,7 @@
 #!/bin/sh
 # Runs the built program, $PROGRAM, with --carry and the most errors that a lot can take.
 set -eu
-export LC_ALL=C
-
-same() {
-  [ "$2" = "$3" ] || { echo "$1: expected '$2', but got '$3'"; exit 1; }
-}
+. "$(dirname "$0")/helpers.sh"
 
 # Every count is off by one, in each zone of 10,000 wafers.
 forge() {

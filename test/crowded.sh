@@ -1,11 +1,7 @@
 #!/bin/sh
 # Runs the built program, $PROGRAM, with errors that crowd a large lot.
 set -eu
-export LC_ALL=C
-
-same() {
-  [ "$2" = "$3" ] || { echo "$1: expected '$2', but got '$3'"; exit 1; }
-}
+. "$(dirname "$0")/helpers.sh"
 
 # These take five of each wafer's six totals.
 crowd() {

@@ -1,17 +1,13 @@
 #!/bin/sh
 # Runs the built program, $PROGRAM, with every ink rule on a lot that's at the limit.
 set -eu
-export LC_ALL=C
-
-same() {
-  [ "$2" = "$3" ] || { echo "$1: expected '$2', but got '$3'"; exit 1; }
-}
+. "$(dirname "$0")/helpers.sh"
 
 printed=$("$PROGRAM" --out large --wafers 256 --die 0.47x0.47 \
   --ink-crack 10 --ink-neighbors 4 --ink-edge 2.5 | sed 1d | tr -d ,)
 
 # This is the checksum that limits.sh has for the same lot with no ink.
-same "the checksum" "3418575441 446821605" "$(cat large/wafer-* large/summary.csv large/key.csv | cksum)"
+same "the checksum" "3418575441 446821605" "$(checksum large)"
 
 # The ink maps, their legends, the table, the summary and the printed line agree.
 inked=$(($(cat large/ink-*.txt | grep -v : | tr -cd 7 | wc -c)))
