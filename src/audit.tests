@@ -8,7 +8,18 @@ pub const zone_names = ["center", "middle", "edge", "all"]
 // The zone is a position in `zone_names`.
 pub data MappedDie { column: Int, row: Int, zone: Int, bin: Int }
 
-pub fn saved(name: Str) -> Text { read_file("lot/{name}") else panic("{name} is missing") }
+// Tests save their lot in `lot`, and any second one to compare it with in `plain`.
+pub fn saved(name: Str, folder: Str = "lot") -> Text {
+  read_file("{folder}/{name}") else panic("{folder}/{name} is missing")
+}
+
+// The names of a wafer's files, without .txt or .svg.
+pub fn probe_name(wafer: Int) -> Text { "wafer-{wafer.zero_pad(2)}" }
+pub fn ink_name(wafer: Int) -> Text { "ink-{wafer.zero_pad(2)}" }
+
+pub fn probe_map(wafer: Int, folder: Str = "lot") -> Text {
+  saved("{probe_name(wafer)}.txt", folder)
+}
 
 pub fn micrometers(text: Str) -> Int {
   millimeters = text.to_float() else panic("not a length")
@@ -84,7 +95,7 @@ fn summary_rows(wafer: Str, dies: [MappedDie]) -> Text {
 pub fn recount(wafer_count: Int) -> Text {
   var summary = "wafer,zone,bin,bin_name,count\n", lot = List<MappedDie>()
   for number in 1..=wafer_count {
-    dies = read_map(saved("wafer-{number.zero_pad(2)}.txt"))
+    dies = read_map(probe_map(number))
     summary.add(summary_rows("{number}", dies))
     lot.extend(dies)
   }
@@ -114,9 +125,8 @@ pub fn wrong_counts(wafer_count: Int) -> List<Text> {
 
 pub fn integer(text: Str) -> Int { text.to_int() else panic("{text} isn't an integer") }
 
-// Returns the rows of a saved text map.
-pub fn text_rows(name: Str) -> List<Text> {
-  text = saved(name)
+// Returns the rows of a text map.
+pub fn text_rows(text: Str) -> List<Text> {
   rows = text.cut_text("map:\n").1 else panic("no map")
   rows.lines().map(row => "{row}")
 }

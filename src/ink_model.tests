@@ -22,7 +22,7 @@ pub fn answers(wafer_count: Int, chosen: Chosen) -> Answers {
   all_cracked = audit.cracked_dies()
   var inked = List<InkedDie>(), passing = 0
   for wafer in 1..=wafer_count {
-    text = audit.saved("wafer-{wafer.zero_pad(2)}.txt")
+    text = audit.probe_map(wafer)
     dies = audit.read_map(text)
     layout = audit.read_layout(text.lines())
     cracked = all_cracked.filter(die => die.wafer == wafer)
@@ -74,15 +74,14 @@ pub fn Answers.line(self) -> Text {
 
 // The ink map that goes with a saved probe map.
 pub fn Answers.text_map(self, wafer: Int, chosen: Chosen) -> Text {
-  name = "wafer-{wafer.zero_pad(2)}.txt"
-  var rows = audit.text_rows(name).map(row => copy row.bytes)
+  probed = audit.probe_map(wafer)
+  var rows = audit.text_rows(probed).map(row => copy row.bytes)
   middle_row = rows.size / 2
   middle_column = rows[0].size / 2
   for die in @inked {
     if die.wafer == wafer { rows[middle_row + die.row][middle_column + die.column] = '7' }
   }
 
-  probed = audit.saved(name)
   heading = probed.cut_text("map:").0
     .replace("6=crack\n", "6=crack 7=inked\nink: {chosen.settings().join(" ")}\n")
   "{heading}map:\n{rows.map(row => row.utf8_lossy()).join("\n")}\n"

@@ -95,7 +95,7 @@ test "a lot's sites go by the columns and rows in a map's heading" with scenario
   options = each("--die 2x3", "--die 0.02x100", "--die 147x0.02", "--diameter 206 --die 1x2.5")
   with_tool(() => {
     expect forge("--recipe perfect {options}").exit_code == 0
-    heading = audit.saved("wafer-01.txt").lines()
+    heading = audit.probe_map(1).lines()
     sites =
       audit.integer(audit.header(heading, "columns")) * audit.integer(audit.header(heading, "rows"))
     wafers = 100_000_000 / sites + 1
@@ -333,7 +333,7 @@ test "the summary is what you get by counting the saved maps" (order: Order) wit
     // The recount goes by each map's header, so that has to say what was ordered.
     lengths = order.lengths()
     for number in 1..=order.wafers {
-      expect audit.saved("wafer-{number.zero_pad(2)}.txt").lines()[..4] == [
+      expect audit.probe_map(number).lines()[..4] == [
         "wafer: {number}",
         "diameter_mm: {lengths.diameter}",
         "die_mm: {lengths.die}",
@@ -344,8 +344,7 @@ test "the summary is what you get by counting the saved maps" (order: Order) wit
 }
 
 // The last two have a corner exactly on the usable radius, and a center exactly between two zones.
-test "so is that of a full cassette, a lot of over a hundred, and a wafer with ties"
-    with scenarios {
+test "the summary matches a recount for a cassette, 101 wafers, odd sizes and ties" with scenarios {
   (wafers, options) = each(
     (25, "--diameter 300 --die 12x10"),
     (101, "--diameter 150 --die 30x20"),
@@ -371,7 +370,7 @@ test "each recipe has README.md's numbers, and each option overrides its own" wi
   )
   with_tool(() => {
     expect forge("--die 60x60 {options}").exit_code == 0
-    expect audit.saved("wafer-01.txt").lines().has("recipe: {recipe}")
+    expect audit.probe_map(1).lines().has("recipe: {recipe}")
   })
 }
 
@@ -579,7 +578,7 @@ test "errors that stop just short of a plain clash are planted" with scenarios {
 }
 
 fn check_picture(name: Str) {
-  rows = audit.text_rows("{name}.txt")
+  rows = audit.text_rows(audit.saved("{name}.txt"))
   expect audit.picture_rows("{name}.svg", rows[0].size, rows.size) == rows
 
   svg = audit.saved("{name}.svg")
@@ -595,7 +594,7 @@ fn check_picture(name: Str) {
 test "the picture shows the same dies as the text" (order: Order) with scenarios {
   with_tool(() => {
     expect forge(order.options()).exit_code == 0
-    check_picture("wafer-{order.wafers.zero_pad(2)}")
+    check_picture(audit.probe_name(order.wafers))
   })
 }
 
@@ -605,9 +604,6 @@ test "a crack bin has to be a failing bin" with scenarios {
       == refusal("--crack-bin has to be a number from 2 to 6, or a failing bin's name")
   })
 }
-
-// Reads a file of a second lot, which a test makes to compare with the first.
-fn plain_file(name: Str) -> Text { read_file("plain/{name}") else panic("{name} is missing") }
 
 test "hiding cracks moves their dies to the bin that's named, and changes nothing else" (
   order: Order,
@@ -620,11 +616,10 @@ test "hiding cracks moves their dies to the bin that's named, and changes nothin
     expect forge("{options} --crack-bin {named}") == run_command("--out plain {options}")
     expect audit.saved("summary.csv") == audit.recount(order.wafers)
 
-    name = "wafer-{order.wafers.zero_pad(2)}"
-    plain = plain_file("{name}.txt")
+    plain = audit.probe_map(order.wafers, "plain")
     (heading, some(rows)) = plain.cut_text("map:") else panic("no map")
-    expect audit.saved("{name}.txt") == "{heading}map:{rows.replace("6", "{bin.number}")}"
-    check_picture(name)
+    expect audit.probe_map(order.wafers) == "{heading}map:{rows.replace("6", "{bin.number}")}"
+    check_picture(audit.probe_name(order.wafers))
   })
 }
 
@@ -651,7 +646,8 @@ test "cracks.csv is saved when cracks are hidden, even if there are none" with s
   })
 }
 
-test "a lot has no more files than it did, unless it's asked for them" with scenarios {
+test "with no ink and no hidden cracks, a lot is just its maps, pictures, summary and key"
+    with scenarios {
   with_tool(() => {
     expect forge("--die 60x60 {each("", "--crack-bin 6", "--crack-bin crack")}").exit_code == 0
     expect saved_names() == "key.csv summary.csv wafer-01.svg wafer-01.txt"
@@ -684,8 +680,7 @@ test "cracks.csv has the dies that bin 6 would show, and one more crack renumber
     var shown = Set<(Int, Int, Int)>(), numbers = Set<(Int, Int)>()
     for wafer in 1..=order.wafers {
       for crack in 1..=count + 1 { numbers.add((wafer, crack)) }
-      plain = plain_file("wafer-{wafer.zero_pad(2)}.txt")
-      rows = (plain.cut_text("map:\n").1 else panic("no map")).lines()
+      rows = audit.text_rows(audit.probe_map(wafer, "plain"))
       for y, row in rows {
         for x, mark in row.bytes {
           if mark == '6' { shown.add((wafer, x - row.size / 2, y - rows.size / 2)) }
@@ -779,7 +774,7 @@ fn ink_options(chosen: Chosen) -> Text {
 fn check_ink_picture(name: Str) {
   check_picture(name)
 
-  marks = audit.text_rows("{name}.txt").join("").replace(".", "")
+  marks = audit.text_rows(audit.saved("{name}.txt")).join("").replace(".", "")
   tenths = 1000 * marks.count("1") / marks.size
   svg = audit.saved("{name}.svg")
   expect svg.contains(">{tenths / 10}.{tenths % 10}% yield after inking<")
@@ -796,8 +791,9 @@ fn check_ink(wafer_count: Int, options: Str, chosen: Chosen) {
   expect result.stdout.lines()[1..] == [answers.line()]
   expect audit.saved("ink.csv") == answers.csv()
   for wafer in 1..=wafer_count {
-    expect audit.saved("ink-{wafer.zero_pad(2)}.txt") == answers.text_map(wafer, chosen)
-    check_ink_picture("ink-{wafer.zero_pad(2)}")
+    name = audit.ink_name(wafer)
+    expect audit.saved("{name}.txt") == answers.text_map(wafer, chosen)
+    check_ink_picture(name)
   }
 }
 
@@ -811,7 +807,7 @@ test "the ink is what you get by applying the rules to the saved maps" (
   )
 }
 
-test "so is that of a wafer that's one die wide or high, has no passing die, or is full size"
+test "the ink follows the rules on a wafer that's one die wide or high, all failing, or full size"
     with scenarios {
   options = each(
     "--die 200x2",
@@ -834,7 +830,7 @@ test "ink changes no byte of a lot's other files" (order: Order, ink: InkOrder, 
     plain = run_command("--out plain {options}")
     expect plain.exit_code == 0
     expect forge("{options} {ink_options(ink.for_lot(order))}").stdout.starts_with(plain.stdout)
-    for name in io.list_names("plain") { expect audit.saved(name) == plain_file(name) }
+    for name in io.list_names("plain") { expect audit.saved(name) == audit.saved(name, "plain") }
   })
 }
 
@@ -846,7 +842,7 @@ test "hiding cracks changes neither which dies are inked nor why" (
   with_tool(() => {
     options = "{order.options()} --cracks 2 {ink_options(ink.for_lot(order))}"
     expect forge("{options} --crack-bin {bin.number}") == run_command("--out plain {options}")
-    for name in ["ink.csv", "cracks.csv"] { expect audit.saved(name) == plain_file(name) }
+    for name in ["ink.csv", "cracks.csv"] { expect audit.saved(name) == audit.saved(name, "plain") }
   })
 }
 
@@ -1010,9 +1006,9 @@ fn check_carry(wafer_count: Int, options: Str) {
   expect result.exit_code == 0 and io.list_names("lot") == io.list_names("plain")
   for name in io.list_names("plain") {
     expect audit.saved(name) == match name {
-      "summary.csv" => carry_model.summary(plain_file(name))
-      "key.csv" => carry_model.key(plain_file("summary.csv"), plain_file(name))
-      else => plain_file(name)
+      "summary.csv" => carry_model.summary(audit.saved(name, "plain"))
+      "key.csv" => carry_model.key(audit.saved("summary.csv", "plain"), audit.saved(name, "plain"))
+      else => audit.saved(name, "plain")
     }
   }
 
@@ -1047,7 +1043,8 @@ test "--carry adds up the reported counts, and changes nothing else" (
 }
 
 // Off-by-one errors often cancel out, and here they share most of the totals.
-test "so it does in a lot that's crowded with errors of every kind" with scenarios {
+test "--carry adds up the reported counts in a lot that's crowded with errors of every kind"
+    with scenarios {
   errors = Kind.all.map(kind => "--plant {kind.label},zone=edge,times=2")
     + ["center", "middle"].map(zone => "--plant off-by-one,zone={zone},times=20")
   with_tool(() => {

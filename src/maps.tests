@@ -24,7 +24,7 @@ test "raising the yield fails no die that passed" (seed: u64) {
   for i, die in high.dies { expect die.bin is :pass or die == low.dies[i] }
 }
 
-test "nor does raising any recipe's yield by any amount" (
+test "raising any recipe's yield by any amount fails no die that passed" (
   seed: u64,
   preset: Preset,
   a: Percent,

@@ -1,14 +1,21 @@
 import ./model { Pick, Wish, fill, has_room, is_in_conflict }
 import ./summaries { KeyEntry }
 
-// The whole-wafer counts of one wafer.
-fn truth_of(per_bin: [Size; 6]) -> List<Count> {
-  Bin.all.map(bin => Count { place: Place { wafer: 1, zone: none, bin }, dies: per_bin[Int(bin)] })
+// The whole-wafer counts of each wafer.
+fn truth_of(wafers: List<List<Size>>) -> List<Count> {
+  var truth = List<Count>()
+  for at, per_bin in wafers {
+    for bin in Bin.all {
+      truth.push(Count { place: Place { wafer: at + 1, zone: none, bin }, dies: per_bin[Int(bin)] })
+    }
+  }
+
+  truth
 }
 
 fn planted(per_bin: [Size; 6], requests: [Request], seed: u64) -> Summary {
   var rng = random.new(seed)
-  plant(truth_of(per_bin), requests, edit rng)
+  plant(truth_of([per_bin.list()]), requests, edit rng)
 }
 
 fn Summary.counts(self) -> List<Int> { @reported().map(count => count.dies) }
@@ -57,18 +64,6 @@ test "a request that can't be met fails, and isn't skipped" {
   expect planted(counts, [twice, twice], 1) fails NoRoom { request: 1 }
 }
 
-// The whole-wafer counts of several wafers.
-fn truth_of_lot(wafers: List<List<Size>>) -> List<Count> {
-  var truth = List<Count>()
-  for at, per_bin in wafers {
-    for bin in Bin.all {
-      truth.push(Count { place: Place { wafer: at + 1, zone: none, bin }, dies: per_bin[Int(bin)] })
-    }
-  }
-
-  truth
-}
-
 fn request_of(wish: Wish, wafer_count: WaferNumber) -> Request {
   wafers: Wafers = match wish.pick {
     :any_wafer => :any_one
@@ -88,7 +83,7 @@ test "requests that barely fit aren't refused" {
     Request { kind: :swapped, bin: :short, times: 2 },
     Request { kind: :misbinned, bin: :pass, times: 2 },
   ]
-  truth = truth_of_lot([[1, 11, 11, 11, 1, 0], [1, 0, 0, 1, 1, 1]])
+  truth = truth_of([[1, 11, 11, 11, 1, 0], [1, 0, 0, 1, 1, 1]])
   expect plant(truth, requests, edit rng).key().size == 12
 }
 
@@ -103,7 +98,7 @@ test "a few rival requests are refused just when no arrangement fits" (
   drawn: Rivals,
   seed: u64,
 ) {
-  truth = truth_of_lot(samples.map(wafer => wafer.map(sample => sample_counts[sample])))
+  truth = truth_of(samples.map(wafer => wafer.map(sample => sample_counts[sample])))
 
   // They all want these twelve counts.
   wishes = drawn.map(wish => Wish {
@@ -159,8 +154,7 @@ test "errors that are known to fit a large lot are planted" (
   seed: u64,
 ) {
   var rng = random.new(seed)
-  truth =
-    truth_of_lot(List.filled_by(wafer_count, _ => List.filled_by(6, _ => Size(rng.below(24)))))
+  truth = truth_of(List.filled_by(wafer_count, _ => List.filled_by(6, _ => Size(rng.below(24)))))
   requests = fitting_requests(truth, wafer_count, rival_wishes(wish_count, edit rng), edit rng)
   expect plant(truth, requests, edit rng) succeeds
 }
@@ -189,11 +183,10 @@ test "a plain clash is refused as that, whatever comes before and after it" (
   seed: u64,
 ) {
   var rng = random.new(seed)
-  totals = truth_of([910, 420, 230, 140, 150, 160])
+  totals = truth_of([[910, 420, 230, 140, 150, 160]])
     .map(count => Count { ..count, place: Place { ..count.place, wafer: none } })
-  truth = truth_of_lot(
-    List.filled_by(wafer_count, _ => List.filled_by(6, _ => Size(rng.below(24))))
-  ) + totals
+  truth =
+    truth_of(List.filled_by(wafer_count, _ => List.filled_by(6, _ => Size(rng.below(24))))) + totals
 
   var wishes = rival_wishes(wish_count, edit rng)
   for at, wish in rival_wishes(4, edit rng) {
@@ -221,9 +214,9 @@ test "errors that fit each wafer are planted, however many wafers there are" {
   })
 
   wishes = rival_wishes(3, edit rng).map(wish => Wish { ..wish, pick: :any_wafer }) + pairs
-  requests = fitting_requests(truth_of_lot([counts]), 1, wishes, edit rng)
+  requests = fitting_requests(truth_of([counts]), 1, wishes, edit rng)
     .map(request => Request { ..request, times: request.times * wafer_count })
-  expect plant(truth_of_lot(List.filled(wafer_count, counts)), requests, edit rng) succeeds
+  expect plant(truth_of(List.filled(wafer_count, counts)), requests, edit rng) succeeds
 }
 
 type FewWafers = Int where 1 <= it <= 2
@@ -231,7 +224,7 @@ type FewWafers = Int where 1 <= it <= 2
 // Each of these has room by itself, so a refusal has several to choose from.
 test "the request that's refused is one that's in a conflict" (wafer_count: FewWafers, seed: u64) {
   var rng = random.new(seed)
-  truth = truth_of_lot(List.filled(wafer_count, [91, 42, 23, 14, 15, 16]))
+  truth = truth_of(List.filled(wafer_count, [91, 42, 23, 14, 15, 16]))
   wishes = rival_wishes(5, edit rng)
   _ = plant(truth, wishes.map(wish => request_of(wish, wafer_count)), edit rng) catch NoRoom(full) {
     expect is_in_conflict(truth, wafer_count, wishes, full.request)
