@@ -132,7 +132,7 @@ pub fn text_rows(text: Str) -> List<Text> {
 }
 
 // Paints a saved picture's rectangles as the rows of a text map, and checks that none overlap.
-pub fn picture_rows(name: Str, columns: Int, rows: Int) -> List<Text> {
+fn picture_rows(name: Str, columns: Int, rows: Int) -> List<Text> {
   svg = saved(name)
   var grid = List.filled(rows, List.filled(columns, u8('.')))
   for line in svg.lines() {
@@ -154,6 +154,21 @@ pub fn picture_rows(name: Str, columns: Int, rows: Int) -> List<Text> {
 }
 
 const separators = ascii_set("Mhv ")
+
+// Checks that a picture and its legend show the same dies as the text map of that name.
+pub fn check_picture(name: Str) {
+  rows = text_rows(saved("{name}.txt"))
+  expect picture_rows("{name}.svg", rows[0].size, rows.size) == rows
+
+  svg = saved("{name}.svg")
+  for i, bin_name in bin_names {
+    count = rows.sum(row => row.count("{i + 1}"))
+    expect svg.lines().any(
+      line => line.contains(">{i + 1} {bin_name}<")
+        and line.ends_with(">{count.with_commas()}</text>")
+    )
+  }
+}
 
 pub data CrackedDie { wafer: Int, crack: Int, column: Int, row: Int }
 

@@ -1,12 +1,12 @@
 // These tests run the real main on a simulated machine.
 import io
-import random
 import server/scenarios {
   CommandResult, check_all_or_nothing, check_concurrent, read_file, run_command, write_file,
 }
 import ./audit
 import ./bins { Bin }
 import ./carry_model
+import ./command/orders { InkOrder, Order, ink_options, plant_options, request_text }
 import ./counts { Count, Place }
 import ./geometry { Zone }
 import ./ink_model { Chosen }
@@ -17,34 +17,8 @@ pub fn with_tool(scene: fn()) { scenarios.run(main, autostart: false, scene) }
 
 pub fn forge(options: Str) -> CommandResult { run_command("--out lot {options}") }
 
-fn refusal(message: Str) -> CommandResult {
+pub fn refusal(message: Str) -> CommandResult {
   CommandResult { exit_code: 2, stderr: "wafer-map-forge: {message} (see --help)\n" }
-}
-
-test "a small wafer's text map" with scenarios {
-  expected = """
-    wafer: 1
-    diameter_mm: 50
-    die_mm: 6.5x8
-    edge_exclusion_mm: 1
-    recipe: yield=100 drift=0 edge-loss=0 cracks=0
-    seed: 7
-    bins: 1=pass 2=open 3=short 4=leakage 5=speed 6=crack
-    columns: 7
-    rows: 5
-    map:
-    ..111..
-    .11111.
-    1111111
-    .11111.
-    ..111..
-
-    """
-  with_tool(() => {
-    expect forge("--diameter 50 --die 6.5x8 --edge-exclusion 1 --recipe perfect --seed 7")
-      == CommandResult { stdout: "Saved 1 wafer of 23 dies, and a summary with 0 wrong counts.\n" }
-    expect read_file("lot/wafer-01.txt") == expected
-  })
 }
 
 test "options that make no sense are refused" with scenarios {
@@ -109,95 +83,6 @@ test "a wafer with no whole die is refused as that, however many sites it has" w
   })
 }
 
-test "a wafer's map doesn't depend on the size of its lot" with scenarios {
-  with_tool(() => {
-    expect run_command("--out two --die 20x20 --wafers 2").exit_code == 0
-    expect run_command("--out three --die 20x20 --wafers 3").exit_code == 0
-    expect read_file("two/wafer-02.txt") is not none
-    expect read_file("two/wafer-02.txt") == read_file("three/wafer-02.txt")
-    expect read_file("two/wafer-03.txt") is none
-  })
-}
-
-type Dozen = Int where 1 <= it <= 12
-type DiesAcross = Int where 2 <= it <= 24
-type Power = Int where 1 <= it <= 8
-
-// A lot of any size from 10 micrometers to nearly a kilometer across, with a bounded number of
-// dies. The seed gives each length its odd micrometers, since drawn numbers lean toward round ones.
-data Order {
-  scale: Power,
-  columns: DiesAcross,
-  rows: DiesAcross,
-  has_rim: Bool,
-  wafers: Dozen,
-  preset: Preset,
-  seed: u64,
-}
-
-// In millimeters, as they're typed.
-data Lengths { diameter: Text, die: Text, edge_exclusion: Text }
-
-fn millimeters(micrometers: Int) -> Text {
-  "{micrometers / 1000}.{(micrometers % 1000).zero_pad(3)}".without_trailing_zeros()
-}
-
-fn Order.lengths(self) -> Lengths {
-  var rng = random.new(@seed)
-  unit = 10.pow(@scale)
-  usable = unit + rng.below(7 * unit)
-  rim = if @has_rim { rng.below(unit) } else { 0 }
-  sides = [@columns, @rows].map(
-    count => 1 + usable / (count + 1) + rng.below(1 + usable / (count * (count + 1)))
-  )
-  Lengths {
-    diameter: millimeters(usable + 2 * rim),
-    die: "{millimeters(sides[0])}x{millimeters(sides[1])}",
-    edge_exclusion: millimeters(rim),
-  }
-}
-
-fn Order.options(self) -> Text {
-  lengths = @lengths()
-  "--diameter {lengths.diameter} --die {lengths.die} --edge-exclusion {lengths.edge_exclusion}"
-    + " --wafers {@wafers} --recipe {@preset.name} --seed {@seed}"
-}
-
-test "the summary is what you get by counting the saved maps" (order: Order) with scenarios {
-  with_tool(() => {
-    expect forge(order.options()).exit_code == 0
-    expect audit.saved("summary.csv") == audit.recount(order.wafers)
-    expect audit.saved("key.csv") == "{audit.key_header}\n"
-
-    // The recount goes by each map's header, so that has to say what was ordered.
-    lengths = order.lengths()
-    for number in 1..=order.wafers {
-      expect audit.probe_map(number).lines()[..4] == [
-        "wafer: {number}",
-        "diameter_mm: {lengths.diameter}",
-        "die_mm: {lengths.die}",
-        "edge_exclusion_mm: {lengths.edge_exclusion}",
-      ]
-    }
-  })
-}
-
-// The last two have a corner exactly on the usable radius, and a center exactly between two zones.
-test "the summary matches a recount for a cassette, 101 wafers, odd sizes and ties" with scenarios {
-  (wafers, options) = each(
-    (25, "--diameter 300 --die 12x10"),
-    (101, "--diameter 150 --die 30x20"),
-    (2, "--diameter 450 --die 3.333x40.001 --edge-exclusion 1.5"),
-    (1, "--diameter 1000000 --die 90000x70000 --edge-exclusion 0"),
-    (1, "--diameter 56 --die 6x8"),
-    (1, "--diameter 66 --die 5x5"),
-  )
-  with_tool(() => {
-    expect forge("--wafers {wafers} --recipe ramp {options}").exit_code == 0
-    expect audit.saved("summary.csv") == audit.recount(wafers)
-  })
-}
-
 test "each recipe has README.md's numbers, and each option overrides its own" with scenarios {
   (options, recipe) = each(
     ("", "yield=89 drift=14 edge-loss=18 cracks=1"),
@@ -211,23 +96,6 @@ test "each recipe has README.md's numbers, and each option overrides its own" wi
     expect forge("--die 60x60 {options}").exit_code == 0
     expect audit.probe_map(1).lines().has("recipe: {recipe}")
   })
-}
-
-fn request_text(wish: Wish, wafer_count: Int) -> Text {
-  wafer: Text = match wish.pick {
-    :any_wafer => ""
-    :first_wafer => ",wafer=1"
-    :last_wafer => ",wafer={wafer_count}"
-    :whole_lot => ",wafer=all"
-  }
-
-  zone = if wish.zone is some(named) { ",zone={named.name}" } else { "" }
-  bin = if wish.bin is some(named) { ",bin={named.number}" } else { "" }
-  "{wish.kind.label}{wafer}{zone}{bin},times={wish.times}"
-}
-
-fn plant_options(wishes: [Wish], wafer_count: Int) -> Text {
-  wishes.map(wish => "--plant {request_text(wish, wafer_count)}").join(" ")
 }
 
 // Reads the first five cells of a row of the summary or the key.
@@ -416,27 +284,6 @@ test "errors that stop just short of a plain clash are planted" with scenarios {
   })
 }
 
-fn check_picture(name: Str) {
-  rows = audit.text_rows(audit.saved("{name}.txt"))
-  expect audit.picture_rows("{name}.svg", rows[0].size, rows.size) == rows
-
-  svg = audit.saved("{name}.svg")
-  for bin in Bin.all {
-    count = rows.sum(row => row.count("{bin.number}"))
-    expect svg.lines().any(
-      line => line.contains(">{bin.number} {bin.name}<")
-        and line.ends_with(">{count.with_commas()}</text>")
-    )
-  }
-}
-
-test "the picture shows the same dies as the text" (order: Order) with scenarios {
-  with_tool(() => {
-    expect forge(order.options()).exit_code == 0
-    check_picture(audit.probe_name(order.wafers))
-  })
-}
-
 test "a crack bin has to be a failing bin" with scenarios {
   with_tool(() => {
     expect forge("--crack-bin={each("pass", "1", "0", "7", "inked", "Open", "2.0", "-2", "")}")
@@ -458,7 +305,7 @@ test "hiding cracks moves their dies to the bin that's named, and changes nothin
     plain = audit.probe_map(order.wafers, "plain")
     (heading, some(rows)) = plain.cut_text("map:") else panic("no map")
     expect audit.probe_map(order.wafers) == "{heading}map:{rows.replace("6", "{bin.number}")}"
-    check_picture(audit.probe_name(order.wafers))
+    audit.check_picture(audit.probe_name(order.wafers))
   })
 }
 
@@ -593,25 +440,8 @@ test "a bad ink rule is refused by its name" with scenarios {
   })
 }
 
-type Percentile = Int where 0 <= it <= 100
-
-// The edge's width is a share of 0.6 diameters, so that it suits a wafer of any size.
-data InkOrder { crack: Reach?, neighbors: Neighbors?, edge: Percentile? }
-  where crack is not none or neighbors is not none or edge is not none
-
-fn InkOrder.for_lot(self, order: Order) -> Chosen {
-  diameter = audit.micrometers(order.lengths().diameter)
-  edge = @edge.map(share => millimeters(1 + diameter * share * 6 / 1000))
-  Chosen { crack: @crack, neighbors: @neighbors, edge }
-}
-
-// They're in reverse, since the order of the options mustn't decide a die's reason.
-fn ink_options(chosen: Chosen) -> Text {
-  chosen.settings().reversed().map(setting => "--ink-{setting}").join(" ")
-}
-
 fn check_ink_picture(name: Str) {
-  check_picture(name)
+  audit.check_picture(name)
 
   marks = audit.text_rows(audit.saved("{name}.txt")).join("").replace(".", "")
   tenths = 1000 * marks.count("1") / marks.size
