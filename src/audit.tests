@@ -1,5 +1,6 @@
 // Reads a saved lot as another team's tool would. It's written from README.md, and calls none of
 // the program's code.
+import io
 import server/scenarios { read_file }
 
 const bin_names = ["pass", "open", "short", "leakage", "speed", "crack"]
@@ -12,6 +13,8 @@ pub data MappedDie { column: Int, row: Int, zone: Int, bin: Int }
 pub fn saved(name: Str, folder: Str = "lot") -> Text {
   read_file("{folder}/{name}") else panic("{folder}/{name} is missing")
 }
+
+pub fn saved_names() -> Text { io.list_names("lot").join(" ") }
 
 // The names of a wafer's files, without .txt or .svg.
 pub fn probe_name(wafer: Int) -> Text { "wafer-{wafer.zero_pad(2)}" }
