@@ -16,3 +16,6 @@ if cmp -s first/key.csv other/key.csv; then echo "the seed made no difference"; 
 
 # Teams keep their seeds, so this mustn't change by accident, or from one machine to another.
 same "the checksum for seed 42" "2615260187 422820" "$(checksum first)"
+
+forge --out inked --seed 42 --ink-crack 1 --ink-neighbors 4 --ink-edge 2.5
+same "the checksum for its ink" "2675600528 545738" "$(cat inked/ink-* inked/ink.csv inked/cracks.csv | cksum)"

@@ -122,6 +122,16 @@ test "errors that compete on every wafer of a cassette all fit" with scenarios {
   })
 }
 
+test "errors that take five of each wafer's six totals all fit" with scenarios {
+  with_tool(() => {
+    errors = "--plant misbinned,bin=1,times=25 --plant misbinned,times=25"
+      + " --plant off-by-one,bin=2,times=25"
+    expect forge("--wafers 25 {errors}") == CommandResult {
+      stdout: "Saved 25 wafers of 2,155 dies, and a summary with 125 wrong counts.\n",
+    }
+  })
+}
+
 // These take 95 of the 150 counts, and fit as long as no second bin is bin 1 or bin 2.
 test "errors that share out a bin fit beside ones that could go anywhere" with scenarios {
   with_tool(() => {
@@ -160,6 +170,14 @@ test "an error that can't be planted is refused" with scenarios {
     )
     expect forge("--recipe perfect --plant doubled --plant dropped,bin=2")
       == refusal("--plant \"dropped,bin=2\": too few counts can take this error")
+  })
+}
+
+test "an error that doesn't fit by itself is named ahead of an earlier clash" with scenarios {
+  with_tool(() => {
+    expect forge(
+      "--recipe perfect --plant doubled,bin=1 --plant dropped,bin=1 --plant dropped,bin=2"
+    ) == refusal("--plant \"dropped,bin=2\": too few counts can take this error")
   })
 }
 

@@ -30,6 +30,15 @@ test "a small wafer's text map" with scenarios {
   })
 }
 
+test "one more micrometer of diameter makes the four corner dies whole" with scenarios {
+  (diameter, dies) = each(("42.426", 5), ("42.427", 9))
+  with_tool(() => {
+    expect forge("--diameter {diameter} --edge-exclusion 0 --die 10x10") == CommandResult {
+      stdout: "Saved 1 wafer of {dies} dies, and a summary with 0 wrong counts.\n",
+    }
+  })
+}
+
 test "a wafer's map doesn't depend on the size of its lot" with scenarios {
   with_tool(() => {
     expect run_command("--out two --die 20x20 --wafers 2").exit_code == 0
