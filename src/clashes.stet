@@ -2,7 +2,7 @@
 import ./arrangements { Spot }
 import ./bins { Bin }
 import ./geometry { Zone }
-import ./planting { Request, Wafers }
+import ./requests { Request, Wafers }
 
 // What the requests so far have asked for.
 pub type Demands {

@@ -4,7 +4,8 @@ import ./carrying { has_lowest_number }
 import ./counts { Count, adds_up, has_every_place, has_no_place_twice, is_on_maps }
 import ./inking { Ink, Rules }
 import ./maps { Process, WaferMap, WaferNumber }
-import ./planting { Request, has_just_the_errors }
+import ./planting
+import ./requests { Request, has_just_the_errors }
 import ./summaries { KeyEntry, Summary, is_listed, lists_no_place_twice }
 
 pub data Lot {

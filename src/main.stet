@@ -9,9 +9,8 @@ import ./inking { Neighbors, Reach, Reason, Rules, max_neighbors, max_reach }
 import ./lots { InTotals, Lot, TooLarge, max_sites }
 import ./maps { Process, WaferNumber, max_wafers }
 import ./output
-import ./planting { GaveUp, NoRoom, Request }
 import ./recipes { Cracks, Percent, Preset, Recipe, max_cracks }
-import ./requests
+import ./requests { GaveUp, NoRoom, Request }
 
 const tool: Literal = "wafer-map-forge"
 

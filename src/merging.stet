@@ -3,7 +3,7 @@
 import random
 import ./arrangements { Need, Spot }
 import ./packing
-import ./planting { GaveUp, NoRoom, Request }
+import ./requests { GaveUp, NoRoom, Request }
 
 // The spots that alike requests share. The keys come from `Request.once`.
 pub type SharedSpots = Map<Request, List<Spot>>

@@ -4,110 +4,18 @@ import ./arrangements { Need, Spot }
 import ./bins { Bin }
 import ./carrying { has_true_totals, is_carried_from }
 import ./clashes { Demands }
-import ./counts { Count, Place, has_bins_together }
-import ./geometry { Zone }
-import ./maps { WaferNumber }
+import ./counts { Count, has_bins_together }
 import ./merging { SharedSpots }
 import ./mistakes { Kind }
+import ./requests {
+  NoRoom, Request, are_a_pair, error_count, first_number_of, has_error, has_just_the_errors,
+}
 import ./summaries { KeyEntry, Planted, Summary }
 
 part proofs/planting
 
-pub type Wafers = any_one | numbered(WaferNumber) | whole_lot
-pub type Times = Int where it >= 1
-
-// With no zone, it's for the total of the three. With no bin, it's for any.
-pub data Request {
-  kind: Kind,
-  wafers: Wafers = :any_one,
-  zone: Zone? = none,
-  bin: Bin? = none,
-  times: Times = 1,
-}
-
-pub fn Request.is_for_totals(self) -> Bool { @zone is none or @wafers is :whole_lot }
-
-pub fn Request.once(self) -> Request { Request { ..self, times: 1 } }
-
-pub fn Request.need(self) -> Need {
-  Need { times: @times, lines_each: if @kind.takes_two_bins { 2 } else { 1 } }
-}
-
-// `request` is a position in the list of requests. It doesn't fit, by itself or with those before
-// it.
-pub data NoRoom { request: Int }
-
-// No room was found for this request, but the search ended before it could rule that out.
-pub data GaveUp { request: Int }
-
 // One try ran out of lines. Chance decides where that happens, so this blames no request.
 data Stuck {}
-
-// Whether a place is in the wafer, zone and bin that a request names.
-spec fn Request.names(self, place: Place) -> Bool {
-  (place.wafer is none) == (@wafers is :whole_lot)
-    and (if @wafers is :numbered(number) { place.wafer == number } else { true })
-    and place.zone == @zone
-    and (if @bin is some(bin) { place.bin == bin } else { true })
-}
-
-// Whether these rows of a key are one error that a request asks for. They're the same row, unless
-// its kind takes two bins.
-spec fn Request.is_met_by(self, first: KeyEntry, second: KeyEntry) -> Bool {
-  @names(first.place)
-    and first.error.kind == @kind
-    and second.error.kind == @kind
-    and @kind.explains(first.true_count, second.true_count, first.error.reported)
-    and if @kind is :misbinned | :swapped { are_a_pair(first, second) } else { second == first }
-}
-
-// Whether two rows are for two bins of one wafer and zone, and one gains what the other loses.
-spec fn are_a_pair(first: KeyEntry, second: KeyEntry) -> Bool {
-  second.place.wafer == first.place.wafer
-    and second.place.zone == first.place.zone
-    and second.place.bin != first.place.bin
-    and second.error.reported - second.true_count == first.true_count - first.error.reported
-}
-
-// Whether the key's rows with this number are one error that a request asks for, and no more,
-// besides the totals that it's carried into.
-spec fn has_error(key: [KeyEntry], number: Int, request: Request) -> Bool {
-  any first in key {
-    any second in key {
-      request.is_met_by(first, second) and every row in key {
-        (row.error.number == number and not row.is_carried()) == (row == first or row == second)
-      }
-    }
-  }
-}
-
-spec fn error_count(requests: [Request]) -> Int { requests.sum(request => request.times) }
-
-// Errors are numbered from 1, in the order of the requests.
-spec fn first_number_of(requests: [Request], at: Int) -> Int {
-  require 0 <= at <= requests.size
-
-  error_count(requests[..at]) + 1
-}
-
-// Whether a key has each requested error, and no other.
-pub spec fn has_just_the_errors(key: [KeyEntry], requests: [Request]) -> Bool {
-  (every row in key { 1 <= row.error.number <= error_count(requests) })
-    and every at, request in requests {
-      first_number = first_number_of(requests, at)
-      every number in first_number..first_number + request.times { has_error(key, number, request) }
-    }
-}
-
-fn Request.allows(self, place: Place) -> Bool {
-  is_right_wafer = match @wafers {
-    :any_one => place.wafer is not none
-    :numbered(number) => place.wafer == number
-    :whole_lot => place.wafer is none
-  }
-
-  is_right_wafer and place.zone == @zone and (@bin is none or @bin == place.bin)
-}
 
 data Change { line: Int, reported: Int }
 

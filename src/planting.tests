@@ -1,4 +1,7 @@
+import ./counts { Place }
+import ./maps { WaferNumber }
 import ./model { Pick, Wish, fill, has_room, is_in_conflict }
+import ./requests { Wafers }
 import ./summaries { KeyEntry }
 
 // The whole-wafer counts of each wafer.
