@@ -2,28 +2,10 @@
 //
 // This only proposes. Planting is proved for any proposal, so a slip here can't make a key wrong.
 import random
-import ./bins { Bin }
-
-// Somewhere that one of a request's errors could go. `partner` is the line of its second bin, or
-// `line` again if it takes only one.
-pub data Spot { request: Int, line: Int, partner: Int }
-
-// How many errors a request needs, and how many lines each of them takes.
-pub data Need { times: Int, lines_each: Int }
-
-// The search reached its limit, so there may or may not be an arrangement.
-pub data OverLimit {}
+import ./spots { LineSet, Need, OverLimit, Spot, no_lines }
 
 // Neither a search nor a jostle is sure to end soon. This much of each takes under a second.
 const usual_work_limit = 10_000_000
-
-// Spots compete only within a group of lines, which are the bins of one wafer and zone.
-pub fn Spot.group(self) -> Int { @line / Bin.all.size }
-
-// A bit for each line of its group that a spot takes.
-pub fn Spot.bits(self) -> Int {
-  (1 << (@line % Bin.all.size)) | (1 << (@partner % Bin.all.size))
-}
 
 // Returns the spots in a random order that keeps each group together.
 fn shuffled(spots: [Spot], edit rng: random.Rng) -> List<Spot> {
@@ -51,7 +33,7 @@ fn outlooks(spots: [Spot], request_count: Size) -> List<Outlook> {
 
 // The spots before `at` are each taken or passed over. All that matters to the rest is which of the
 // current group's lines are `taken`, and how many errors each request has `left`.
-data Position { at: Int, taken: Int, left: List<Int> }
+data Position { at: Int, taken: LineSet, left: List<Int> }
 
 // Tries each arrangement in turn, so it can tell that there's none. But it undoes its latest choice
 // first, so in a large lot it may never get back to a bad early one.
@@ -62,7 +44,7 @@ fn search(unordered: [Spot], needs: [Need], edit rng: random.Rng, work_limit: In
 
   // Each position to come back to has the number of spots that had been chosen there.
   var to_try: List<(Position, Int)> = [
-    (Position { at: 0, taken: 0, left: needs.map(need => need.times) }, 0),
+    (Position { at: 0, taken: no_lines, left: needs.map(need => need.times) }, 0),
   ]
   while to_try.pop() is some((now, chosen_count)) {
     chosen.truncate(chosen_count)
@@ -79,16 +61,16 @@ fn search(unordered: [Spot], needs: [Need], edit rng: random.Rng, work_limit: In
     outlook = ahead[now.at]
     is_last_of_group = spots.get(now.at + 1)?.group() != spot.group()
     if lines_needed <= outlook.lines and now.left[spot.request] <= outlook.own_lines {
-      taken = if is_last_of_group { 0 } else { now.taken }
+      taken = if is_last_of_group { no_lines } else { now.taken }
       to_try.push((Position { at: now.at + 1, taken, left: now.left }, chosen.size))
     }
 
     // This is pushed last, so that taking a spot is tried before passing it over.
-    if now.left[spot.request] > 0 and (now.taken & spot.bits()) == 0 {
+    if now.left[spot.request] > 0 and spot.is_clear_of(now.taken) {
       var left = copy now.left
       left[spot.request] -= 1
       chosen.push(spot)
-      taken = if is_last_of_group { 0 } else { now.taken | spot.bits() }
+      taken = if is_last_of_group { no_lines } else { now.taken | spot.lines() }
       to_try.push((Position { at: now.at + 1, taken, left }, chosen.size))
     }
   }

@@ -1,9 +1,11 @@
+import ./spots { are_apart }
+
 type RequestNumber = Int where 0 <= it < 3
-type Group = Int where 0 <= it < 2
+type GroupNumber = Int where 0 <= it < 2
 type BinNumber = Int where 0 <= it < 6
 type Times = Int where 1 <= it <= 2
 
-data Drawn { request: RequestNumber, group: Group, bin: BinNumber, step: BinNumber }
+data Drawn { request: RequestNumber, group: GroupNumber, bin: BinNumber, step: BinNumber }
 type Drawings = [Drawn; 12]
 
 // The first request takes one line, and the others take two.
@@ -17,12 +19,11 @@ fn needs_of(times: [Times; 3]) -> List<Need> {
 }
 
 fn is_arrangement(spots: [Spot], needs: [Need]) -> Bool {
-  lines = spots.flat_map(spot => Set.of([spot.line, spot.partner]).keys())
   for request, need in needs {
     if spots.count(spot => spot.request == request) != need.times { return false }
   }
 
-  Set.of(lines).size == lines.size
+  are_apart(spots)
 }
 
 // Tries every choice of `count` more spots.

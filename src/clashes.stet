@@ -1,8 +1,8 @@
 // Notices the plain clashes that README.md defines, which take no search of the lot.
-import ./arrangements { Spot }
 import ./bins { Bin }
 import ./geometry { Zone }
-import ./requests { Request, Wafers }
+import ./requests { Request }
+import ./spots { Group, LineSet, Spot, no_lines }
 
 // What the requests so far have asked for.
 pub type Demands {
@@ -11,9 +11,8 @@ pub type Demands {
   // How many errors name each bin of each zone, apart from those in the lot's totals.
   in_bins: Map<(Zone?, Bin), Int> = Map(),
 
-  // For each zone of a named wafer, or of the lot's totals, each set of lines that its errors could
-  // take between them, as `Spot.bits`.
-  in_groups: Map<(Wafers, Zone?), List<Int>> = Map(),
+  // For each group that requests name, each set of lines that its errors could take between them.
+  in_groups: Map<Group, List<LineSet>> = Map(),
 }
 
 pub fn Demands.new(wafer_count: Int) -> Demands { Demands { wafer_count } }
@@ -27,17 +26,17 @@ pub fn Demands.add_to_bin(edit self, request: Request) -> Bool {
   errors <= @wafer_count
 }
 
-// Adds a request for one wafer, or for the lot's totals. Returns false if the errors there no
-// longer fit by themselves.
+// Adds a request for one wafer, or for the lot's totals, whose spots are all in one group. Returns
+// false if the errors there no longer fit by themselves.
 pub fn Demands.add_to_group(edit self, request: Request, spots: [Spot]) -> Bool {
-  require request.wafers is not :any_one
+  require request.wafers is not :any_one, not spots.is_empty()
 
-  edit ways = @in_groups.get_or_insert((request.wafers, request.zone), [0])
+  edit ways = @in_groups.get_or_insert(spots[0].group(), [no_lines])
   for _ in 0..request.times {
-    var next = Set<Int>()
+    var next = Set<LineSet>()
     for taken in ways {
       for spot in spots {
-        if (taken & spot.bits()) == 0 { next.add(taken | spot.bits()) }
+        if spot.is_clear_of(taken) { next.add(taken | spot.lines()) }
       }
     }
 

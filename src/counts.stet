@@ -60,10 +60,10 @@ pub spec fn adds_up(counts: [Count]) -> Bool {
   }
 }
 
-// Whether the six bins of each wafer and zone are next to each other, in order.
+// Whether the counts come in groups of six, each with the bins of one wafer and zone in order.
 pub spec fn has_bins_together(counts: [Count]) -> Bool {
   every i, count in counts {
-    every bin: Bin {
+    Int(count.place.bin) == i % 6 and every bin: Bin {
       line = i - Int(count.place.bin) + Int(bin)
       0 <= line < counts.size and counts[line].place == Place { ..count.place, bin }
     }

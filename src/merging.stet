@@ -1,9 +1,10 @@
 // Arranges requests that differ only in `times` as if they were one, so that the cost doesn't grow
 // with how many of them there are. Like the search, this only proposes.
 import random
-import ./arrangements { Need, Spot }
+import ./arrangements
 import ./packing
 import ./requests { GaveUp, NoRoom, Request }
+import ./spots { Need, Spot }
 
 // The spots that alike requests share. The keys come from `Request.once`.
 pub type SharedSpots = Map<Request, List<Spot>>

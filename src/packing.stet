@@ -4,7 +4,7 @@
 // somewhere else to go. A weight is a whole request's, so a larger lot needs no more rounds. Like
 // the search, this only proposes.
 import random
-import ./arrangements { Need, OverLimit, Spot }
+import ./spots { Need, OverLimit, Spot, all_lines, line_set_count }
 
 const rounds = 100
 
@@ -17,26 +17,23 @@ const overriding_weight = 1_000_000
 // The most groups that are emptied at the start of a round.
 const most_emptied = 4
 
-// A set of a group's six lines has a bit for each.
-const line_sets = 64
-
 // The most weight that fits on each set of lines, before one more error is tried on `spots`.
-data Stage { spots: [Spot], before: [Int; line_sets] }
+data Stage { spots: [Spot], before: [Int; line_set_count] }
 
 // Returns the heaviest choice of one group's spots, with no two on one line, and no more for a
 // request than it has `left`. Each request's spots have to be together.
 fn heaviest(group: [Spot], left: [Int], weights: [Int]) -> List<Spot> {
-  var stages = List<Stage>(), most = [0; line_sets]
+  var stages = List<Stage>(), most = [0; line_set_count]
   for spots in group.chunks_by(spot => spot.request) {
     request = spots[0].request
     for _ in 0..left[request] {
       before = most
       for spot in spots {
         // This steps through the sets that have the spot's lines.
-        var lines = spot.bits()
-        while lines < line_sets {
-          most[lines] = max(most[lines], before[lines - spot.bits()] + weights[request])
-          lines = (lines + 1) | spot.bits()
+        var lines = spot.lines()
+        while lines <= all_lines {
+          most[lines] = max(most[lines], before[lines - spot.lines()] + weights[request])
+          lines = (lines + 1) | spot.lines()
         }
       }
 
@@ -46,29 +43,30 @@ fn heaviest(group: [Spot], left: [Int], weights: [Int]) -> List<Spot> {
   }
 
   // Go back through the stages, to see which spots made up the most for all six lines.
-  var chosen = List<Spot>(), free = line_sets - 1, weight = most[free]
+  var chosen = List<Spot>(), free = all_lines, weight = most[free]
   for _, stage in reverse stages {
     if stage.before[free] == weight { continue }
     weight -= weights[stage.spots[0].request]
     spot = stage.spots.first_where(
-      each => (free & each.bits()) == each.bits() and stage.before[free - each.bits()] == weight
+      each => each.is_within(free) and stage.before[free - each.lines()] == weight
     ) else panic("one of its spots added the weight")
     chosen.push(spot)
-    free -= spot.bits()
+    free -= spot.lines()
   }
 
   chosen
 }
 
-data Group { spots: List<Spot>, chosen: List<Spot> = [] }
+// All of one group's spots, and those that have an error for now.
+data Filling { spots: List<Spot>, chosen: List<Spot> = [] }
 
 // Puts a group's errors back among those that are left to place.
-fn Group.empty(edit self, edit left: [Int]) {
+fn Filling.empty(edit self, edit left: [Int]) {
   for spot in @chosen { left[spot.request] += 1 }
   @chosen.clear()
 }
 
-fn Group.refill(edit self, edit left: [Int], weights: [Int]) {
+fn Filling.refill(edit self, edit left: [Int], weights: [Int]) {
   @empty(edit left)
   @chosen = heaviest(@spots, left, weights)
   for spot in @chosen { left[spot.request] -= 1 }
@@ -88,8 +86,8 @@ fn first_weights(spots: [Spot], needs: [Need]) -> List<Int> {
 // Returns a spot for each error. It can't tell that there's no arrangement. Each request's spots
 // have to be together.
 pub fn pack(spots: [Spot], needs: [Need], edit rng: random.Rng) -> List<Spot> {
-  var groups = List<Group>()
-  for _, own in take spots.group_by(spot => spot.group()) { groups.push(Group { spots: own }) }
+  var groups = List<Filling>()
+  for _, own in take spots.group_by(spot => spot.group()) { groups.push(Filling { spots: own }) }
 
   var left = needs.map(need => need.times), weights = first_weights(spots, needs)
   for _ in 0..rounds {

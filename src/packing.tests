@@ -1,14 +1,11 @@
+import ./spots { are_apart }
+
 type RequestNumber = Int where 0 <= it < 4
 type BinNumber = Int where 0 <= it < 6
 type Left = Int where 0 <= it <= 3
 type Weight = Int where 1 <= it <= 9
 
 data Drawn { request: RequestNumber, bin: BinNumber, partner: BinNumber }
-
-fn are_apart(spots: [Spot]) -> Bool {
-  lines = spots.flat_map(spot => Set.of([spot.line, spot.partner]).keys())
-  Set.of(lines).size == lines.size
-}
 
 fn is_allowed(chosen: [Spot], left: [Int]) -> Bool {
   are_apart(chosen)

@@ -1,6 +1,6 @@
 // Chooses where the requested errors go.
 import random
-import ./arrangements { Need, Spot }
+import ./arrangements
 import ./bins { Bin }
 import ./carrying { has_true_totals, is_carried_from }
 import ./clashes { Demands }
@@ -10,6 +10,7 @@ import ./mistakes { Kind }
 import ./requests {
   NoRoom, Request, are_a_pair, error_count, first_number_of, has_error, has_just_the_errors,
 }
+import ./spots { Group, Spot }
 import ./summaries { KeyEntry, Planted, Summary }
 
 part proofs/planting
@@ -34,7 +35,7 @@ fn ways_to_plant(summary: Summary, kind: Kind, line: Int) -> List<List<Change>> 
 
   var ways = List<List<Change>>()
   for bin in Bin.all {
-    partner = line - Int(count.place.bin) + Int(bin)  // A zone's bins are together, in order.
+    partner = Group.of(line).line_for(bin)
     if partner == line or summary.errors[partner] is not none { continue }
     other = summary.truth[partner].dies
     for reported in kind.wrong_counts(count.dies, other) {
@@ -197,7 +198,7 @@ fn shared_spots(
 
     // A pair of lines takes the same room either way round, so one spot for it is enough.
     spots = candidates.spots(truthful, requests)
-    shared[request] = Map.of(spots, spot => ((spot.group(), spot.bits()), spot)).values()
+    shared[request] = Map.of(spots, spot => ((spot.group(), spot.lines()), spot)).values()
   }
 
   shared

@@ -1,10 +1,10 @@
 // A request is one --plant: how many errors of one kind are wanted, and where they may go.
-import ./arrangements { Need }
 import ./bins { Bin }
 import ./counts { Place }
 import ./geometry { Zone }
 import ./maps { WaferNumber }
 import ./mistakes { Kind }
+import ./spots { Need }
 import ./summaries { KeyEntry }
 
 part proofs/requests
