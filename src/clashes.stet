@@ -3,9 +3,10 @@ import ./bins { Bin }
 import ./geometry { Zone }
 import ./requests { Request }
 import ./spots { Group, LineSet, Spot, no_lines }
+import ./surveys { Survey }
 
 // What the requests so far have asked for.
-pub type Demands {
+type Demands {
   wafer_count: Int,
 
   // How many errors name each bin of each zone, apart from those in the lot's totals.
@@ -15,10 +16,8 @@ pub type Demands {
   in_groups: Map<Group, List<LineSet>> = Map(),
 }
 
-pub fn Demands.new(wafer_count: Int) -> Demands { Demands { wafer_count } }
-
 // Returns false if more errors now name this request's bin and zone than the lot has wafers.
-pub fn Demands.add_to_bin(edit self, request: Request) -> Bool {
+fn Demands.add_to_bin(edit self, request: Request) -> Bool {
   bin = request.bin else return true
   if request.wafers is :whole_lot { return true }
   edit errors = @in_bins.get_or_insert((request.zone, bin), 0)
@@ -28,7 +27,7 @@ pub fn Demands.add_to_bin(edit self, request: Request) -> Bool {
 
 // Adds a request for one wafer, or for the lot's totals, whose spots are all in one group. Returns
 // false if the errors there no longer fit by themselves.
-pub fn Demands.add_to_group(edit self, request: Request, spots: [Spot]) -> Bool {
+fn Demands.add_to_group(edit self, request: Request, spots: [Spot]) -> Bool {
   require request.wafers is not :any_one, not spots.is_empty()
 
   edit ways = @in_groups.get_or_insert(spots[0].group(), [no_lines])
@@ -44,4 +43,21 @@ pub fn Demands.add_to_group(edit self, request: Request, spots: [Spot]) -> Bool 
   }
 
   not ways.is_empty()
+}
+
+// Returns the position of the first request that makes a plain clash with those before it. The
+// survey's candidates have to be in the order of the requests still.
+pub fn first_plain(survey: Survey) -> Int? {
+  claim if survey.requests.is_empty() { result is none }
+
+  wafers = Set.of(survey.truthful.truth.filter_map(count => count.place.wafer))
+  var demands = Demands { wafer_count: wafers.size }
+  for candidates in survey.all_candidates {
+    request = survey.requests[candidates.request]
+    fits = demands.add_to_bin(request)
+      and (request.wafers is :any_one or demands.add_to_group(request, survey.spots_on(candidates)))
+    if not fits { return candidates.request }
+  }
+
+  none
 }

@@ -5,9 +5,24 @@ import ./arrangements
 import ./packing
 import ./requests { GaveUp, NoRoom, Request }
 import ./spots { Need, Spot }
+import ./surveys { Survey }
 
 // The spots that alike requests share. The keys come from `Request.once`.
 pub type SharedSpots = Map<Request, List<Spot>>
+
+pub fn shared_spots(survey: Survey) -> SharedSpots {
+  var shared = Map<Request, List<Spot>>()
+  for candidates in survey.all_candidates {
+    request = survey.requests[candidates.request].once()
+    if shared.has(request) { continue }
+
+    // A pair of lines takes the same room either way round, so one spot for it is enough.
+    spots = survey.spots_on(candidates)
+    shared[request] = Map.of(spots, spot => ((spot.group(), spot.lines()), spot)).values()
+  }
+
+  shared
+}
 
 // Returns a spot for each error of the requests at `positions`, or none if there's no way to fit
 // them all.

@@ -1,5 +1,7 @@
+import ./bins { Bin }
 import ./counts { Place }
 import ./maps { WaferNumber }
+import ./mistakes { Kind }
 import ./model { Pick, Wish, fill, has_room, is_in_conflict }
 import ./requests { Wafers }
 import ./summaries { KeyEntry }
