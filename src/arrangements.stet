@@ -1,11 +1,8 @@
-// Searches for a way to fit a tight set of errors, with no two on one count.
+// Two ways to find an arrangement for a tight set of errors: searching and jostling.
 //
-// This only proposes. Planting is proved for any proposal, so a slip here can't make a key wrong.
+// They only propose. Planting is proved for any proposal, so a slip here can't make a key wrong.
 import random
 import ./spots { LineSet, Need, OverLimit, Spot, no_lines }
-
-// Neither a search nor a jostle is sure to end soon. This much of each takes under a second.
-const usual_work_limit = 10_000_000
 
 // Returns the spots in a random order that keeps each group together.
 fn shuffled(spots: [Spot], edit rng: random.Rng) -> List<Spot> {
@@ -35,9 +32,14 @@ fn outlooks(spots: [Spot], request_count: Size) -> List<Outlook> {
 // current group's lines are `taken`, and how many errors each request has `left`.
 data Position { at: Int, taken: LineSet, left: List<Int> }
 
-// Tries each arrangement in turn, so it can tell that there's none. But it undoes its latest choice
-// first, so in a large lot it may never get back to a bad early one.
-fn search(unordered: [Spot], needs: [Need], edit rng: random.Rng, work_limit: Int) -> List<Spot>? {
+// Tries each arrangement in turn, and returns none if there isn't one. But it undoes its latest
+// choice first, so in a large lot it may never get back to a bad early one.
+pub fn search(
+  unordered: [Spot],
+  needs: [Need],
+  edit rng: random.Rng,
+  work_limit: Int,
+) -> List<Spot>? {
   spots = shuffled(unordered, edit rng)
   ahead = outlooks(spots, needs.size)
   var chosen = List<Spot>(), tried = Set<Position>(), work = 0
@@ -79,8 +81,8 @@ fn search(unordered: [Spot], needs: [Need], edit rng: random.Rng, work_limit: In
 }
 
 // Lets each error that has no spot yet push another out of its way, until all have one. That soon
-// fits a large lot, but it can't tell that there's no arrangement.
-fn jostle(spots: [Spot], needs: [Need], edit rng: random.Rng, work_limit: Int) -> List<Spot> {
+// fits a large lot, but it can't tell that there's no arrangement. Each request has to have a spot.
+pub fn jostle(spots: [Spot], needs: [Need], edit rng: random.Rng, work_limit: Int) -> List<Spot> {
   var choices = List.filled(needs.size, List<Spot>()), waiting = List<Int>()
   for spot in spots { choices[spot.request].push(spot) }
   for request, need in needs { waiting.grow_by(need.times, request) }
@@ -113,15 +115,4 @@ fn jostle(spots: [Spot], needs: [Need], edit rng: random.Rng, work_limit: Int) -
   }
 
   Set.of(holders.values()).keys()
-}
-
-// Returns a spot for each error, or none if there's no way to fit them all. Each request has to
-// have at least one spot.
-pub fn find(
-  spots: [Spot],
-  needs: [Need],
-  edit rng: random.Rng,
-  work_limit: Int = usual_work_limit,
-) -> List<Spot>? {
-  search(spots, needs, edit rng, work_limit) catch _ { jostle(spots, needs, edit rng, work_limit) }
 }

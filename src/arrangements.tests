@@ -42,20 +42,11 @@ test "an arrangement is found just when there is one" (
   spots = drawn.map(each => each.spot())
   needs = needs_of(times)
   var rng = random.new(seed)
-  if find(spots, needs, edit rng) is some(found) {
+  if search(spots, needs, edit rng, 10_000_000) is some(found) {
     expect is_arrangement(found, needs) and found.all(spot => spots.has(spot))
   } else {
     expect not can_complete([], spots, times.sum(), needs)
   }
-}
-
-test "a search that's cut short doesn't say that there's no arrangement" {
-  spots = List.filled_by(12, line => Spot { request: 0, line, partner: line })
-  needs = [Need { times: 12, lines_each: 1 }]
-  var rng = random.new(1)
-  expect search(spots, needs, edit rng, 50) fails OverLimit {}
-  expect find(spots, needs, edit rng, work_limit: 11) fails OverLimit {}
-  expect find(spots, needs, edit rng)?.size == 12
 }
 
 test "jostling ends in an arrangement if there is one, and otherwise at its limit" (

@@ -1,4 +1,5 @@
 // Makes all that's known about a lot of wafers.
+import ./attempts
 import ./bins { FailingBin }
 import ./carrying { has_lowest_number }
 import ./counts { Count, adds_up, has_every_place, has_no_place_twice, is_on_maps }
@@ -34,7 +35,7 @@ spec fn is_within_limits(process: Process, wafer_count: Int) -> Bool {
 // The summary before any error is carried.
 fn with_errors(process: Process, wafers: [WaferMap], requests: [Request]) -> Summary {
   var rng = process.rng(:planting)
-  planting.plant(counts.count_all(wafers), requests, edit rng)
+  attempts.plant(counts.count_all(wafers), requests, edit rng)
 }
 
 // This reads no clock, file or outside randomness, so its arguments decide the whole lot.

@@ -1,9 +1,6 @@
-// Arranges requests that differ only in `times` as if they were one, so that the cost doesn't grow
-// with how many of them there are. Like the search, this only proposes.
-import random
-import ./arrangements
-import ./packing
-import ./requests { GaveUp, NoRoom, Request }
+// Merges requests that differ only in `times`, so that the cost of finding room doesn't grow with
+// how many of them there are.
+import ./requests { Request }
 import ./spots { Need, Spot }
 import ./surveys { Survey }
 
@@ -24,15 +21,16 @@ pub fn shared_spots(survey: Survey) -> SharedSpots {
   shared
 }
 
-// Returns a spot for each error of the requests at `positions`, or none if there's no way to fit
-// them all.
-fn arrange_some(
-  requests: [Request],
-  positions: [Int],
-  shared: SharedSpots,
-  edit rng: random.Rng,
-) -> List<Spot>? {
-  // For each merged request, `owners` has the position of the request behind each of its errors.
+// In `spots` and `needs`, a request is a merged one. For each of those, `owners` has the position
+// of the original request behind each of its errors.
+pub type Merged {
+  pub readonly spots: List<Spot>,
+  pub readonly needs: List<Need>,
+  owners: List<List<Int>>,
+}
+
+// Merges the requests at `positions`.
+pub fn Merged.new(requests: [Request], positions: [Int], shared: SharedSpots) -> Merged {
   var spots = List<Spot>(), needs = List<Need>(), owners = List<List<Int>>()
   for request, alike in positions.group_by(at => requests[at].once()) {
     own = shared.get(request) else panic("each request has its spots")
@@ -41,50 +39,13 @@ fn arrange_some(
     owners.push(alike.flat_map(at => List.filled(requests[at].times, at)))
   }
 
-  // Packing is quick in a large lot, but only the search can tell that there's no room.
-  found = packing.pack(spots, needs, edit rng) catch _ {
-    try arrangements.find(spots, needs, edit rng)
-  }
+  Merged { spots, needs, owners }
+}
 
-  found.map(spot => Spot {
+// Gives each spot of an arrangement to one of the original requests.
+pub fn Merged.share_out(take self, arrangement: [Spot]) -> List<Spot> {
+  arrangement.map(spot => Spot {
     ..spot,
-    request: owners[spot.request].pop() else panic("there's one spot for each error"),
+    request: @owners[spot.request].pop() else panic("there's one spot for each error"),
   })
-}
-
-// Returns a spot for each error, or else refuses the last request.
-fn try_arranging(requests: [Request], shared: SharedSpots, edit rng: random.Rng) -> List<Spot> {
-  var spots = List<Spot>()
-
-  // Errors in different zones never compete.
-  for _, positions in List.filled_by(requests.size, at => at).group_by(at => requests[at].zone) {
-    found = arrange_some(requests, positions, shared, edit rng) catch _ {
-      fail GaveUp { request: requests.size - 1 }
-    }
-
-    spots.append(found else fail NoRoom { request: requests.size - 1 })
-  }
-
-  spots
-}
-
-// Returns a spot for each error, or else refuses the first request that finds no room with those
-// before it.
-pub fn arrange(requests: [Request], shared: SharedSpots, edit rng: random.Rng) -> List<Spot> {
-  try_arranging(requests, shared, edit rng) catch e {
-    // The first `fitting` requests fit, and the first `refused` don't.
-    var fitting = 0, refused = requests.size, refusal = e
-    while refused - fitting > 1 {
-      middle = (fitting + refused) / 2
-      _ = try_arranging(requests[..middle], shared, edit rng) catch earlier {
-        refused = middle
-        refusal = earlier
-        continue
-      }
-
-      fitting = middle
-    }
-
-    fail refusal
-  }
 }

@@ -1,12 +1,7 @@
-// Chooses where the requested errors go.
+// Plants errors at random on the lines that a survey offers. attempts.stet decides what to offer.
 import random
-import ./arrangements
 import ./carrying { has_true_totals, is_carried_from }
-import ./clashes
-import ./counts { Count }
-import ./merging
-import ./requests { NoRoom, Request, error_count, first_number_of, has_error, has_just_the_errors }
-import ./spots { Spot }
+import ./requests { Request, error_count, first_number_of, has_error, has_just_the_errors }
 import ./summaries { KeyEntry, Planted, Summary }
 import ./surveys { Candidates, Survey, can_take_errors, is_named, last_line, row_of, ways_to_plant }
 
@@ -84,7 +79,8 @@ fn plant_request(
   }
 }
 
-fn try_planting(survey: Survey, edit rng: random.Rng) -> Summary {
+// Lets each request choose its lines in turn, and fails if one is left with too few.
+pub fn try_planting(survey: Survey, edit rng: random.Rng) -> Summary {
   claim if survey.requests.is_empty() { succeeds }
   claim if succeeds {
     result.truth == survey.truthful.truth and are_all_planted(result, survey.requests)
@@ -116,45 +112,4 @@ fn try_planting(survey: Survey, edit rng: random.Rng) -> Summary {
   }
 
   summary
-}
-
-// Refuses the request at `at`, which is known not to fit with those before it, unless one of those
-// already finds no room.
-fn refuse(at: Int, survey: Survey, edit rng: random.Rng) -> never {
-  _ = merging.arrange(survey.requests[..at], merging.shared_spots(survey), edit rng)
-  fail NoRoom { request: at }
-}
-
-// Returns the spots of an arrangement that fits every request, or else refuses the first request
-// that finds no room with those before it.
-fn arrange(survey: Survey, edit rng: random.Rng) -> List<Spot> {
-  // Merged requests are cheaper to arrange, but kept seeds need whatever this search finds. So it
-  // has to come first, with its spots in this order.
-  found = arrangements.find(survey.all_spots(), survey.needs(), edit rng) catch _ {
-    return merging.arrange(survey.requests, merging.shared_spots(survey), edit rng)
-  }
-
-  found else refuse(survey.requests.size - 1, survey, edit rng)
-}
-
-const attempts = 100
-
-// Plants every requested error, with no two on one count, or else fails. They're numbered from 1,
-// in the order of the requests.
-pub fn plant(take truth: List<Count>, requests: [Request], edit rng: random.Rng) -> Summary {
-  proved require can_take_errors(truth)
-  claim if requests.is_empty() { succeeds }
-  claim if succeeds { result.truth == truth and are_all_planted(result, requests) }
-
-  var survey = Survey.new(truth, requests)
-  if clashes.first_plain(survey) is some(at) { refuse(at, survey, edit rng) }
-
-  survey.put_tightest_first()
-  for _ in 0..attempts {
-    return try_planting(survey, edit rng) catch _ { continue }
-  }
-
-  // Chance can miss every arrangement of a tight set, so search for one before refusing.
-  survey.narrow_to(arrange(survey, edit rng))
-  try_planting(survey, edit rng) catch _ { panic("an arrangement leaves each error its own lines") }
 }

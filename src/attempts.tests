@@ -4,7 +4,8 @@ import ./maps { WaferNumber }
 import ./mistakes { Kind }
 import ./model { Pick, Wish, fill, has_room, is_in_conflict }
 import ./requests { Wafers }
-import ./summaries { KeyEntry }
+import ./spots { OverLimit }
+import ./summaries { KeyEntry, Planted }
 
 // The whole-wafer counts of each wafer.
 fn truth_of(wafers: List<List<Size>>) -> List<Count> {
@@ -234,4 +235,13 @@ test "the request that's refused is one that's in a conflict" (wafer_count: FewW
   _ = plant(truth, wishes.map(wish => request_of(wish, wafer_count)), edit rng) catch NoRoom(full) {
     expect is_in_conflict(truth, wafer_count, wishes, full.request)
   }
+}
+
+test "a search that's cut short doesn't say that there's no arrangement" {
+  spots = List.filled_by(12, line => Spot { request: 0, line, partner: line })
+  needs = [Need { times: 12, lines_each: 1 }]
+  var rng = random.new(1)
+  expect arrangements.search(spots, needs, edit rng, 50) fails OverLimit {}
+  expect search_then_jostle(spots, needs, edit rng, work_limit: 11) fails OverLimit {}
+  expect search_then_jostle(spots, needs, edit rng)?.size == 12
 }
