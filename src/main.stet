@@ -1,6 +1,5 @@
 // The command: reads the options, and saves a lot of wafers.
 import cli
-import error
 import io
 import system
 import ./bins { FailingBin }
@@ -59,18 +58,20 @@ Options is cli.Cli {
   ink_edge as "--ink-edge MM"
 }
 
+// The least and the most that an integer option takes.
+table range_of(option: Str) -> (Int, Int)? {
+  "--wafers"        => (1, max_wafers)
+  "--cracks"        => (0, max_cracks)
+  "--ink-crack"     => (1, max_reach)
+  "--ink-neighbors" => (1, max_neighbors)
+  else              => none
+}
+
 // Of a number that's too long for an Int, std/cli says only that it's out of range.
 fn read_options() -> Options {
   cli.read<Options>(tool) catch e {
-    if e.reason is not :invalid { fail e }
-    if e.name == "--wafers" { fail cli.invalid(tool, "--wafers must be 1 to {max_wafers}") }
-    if e.name == "--cracks" { fail cli.invalid(tool, "--cracks must be 0 to {max_cracks}") }
-    if e.name == "--ink-crack" {
-      fail cli.invalid(tool, "--ink-crack must be 1 to {max_reach}")
-    }
-
-    if e.name == "--ink-neighbors" {
-      fail cli.invalid(tool, "--ink-neighbors must be 1 to {max_neighbors}")
+    if e.reason is :invalid and range_of(e.name) is some((least, most)) {
+      fail cli.invalid(tool, "{e.name} must be {least} to {most}")
     }
 
     fail e
@@ -145,14 +146,7 @@ fn main() -> u8 {
   options = read_options() catch e { return cli.report(e) }
   lot = options.forge() catch e { return cli.report(e) }
   output.save(lot, options.out.path(), options.out.setting().path_text()) catch e {
-    reason: LogLine = match e {
-      output.Unfit(unfit) => unfit.message
-      io.Error { reason: :exists, .. } | error.Error { code: "exists", .. } =>
-        "{e}, and --out has to be new or empty"
-      else => "{e}"
-    }
-
-    return io.report(1, "{tool}: can't save the lot: {reason}")
+    return io.report(1, "{tool}: can't save the lot: {e}")
   }
 
   wafers = lot.maps.size.with_noun("wafer", "wafers")

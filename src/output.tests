@@ -8,5 +8,5 @@ test "another user's folder that can't be listed isn't said to have files in it"
     with Process = FakeProcess { own_user: 1234 } {
   file_details.make_folder("lot", 0o333)
   expect io.list_names("lot") fails io.Error { reason: :denied, .. }
-  expect check_fit("lot", "lot") fails Unfit.anothers
+  expect check_fit("lot", "lot") fails Unsaved.anothers
 }
