@@ -33,18 +33,6 @@ pub type Reason = crack | neighbors | edge
 // die that isn't inked.
 pub data Ink { rules: Rules, reasons: List<Reason?> }
 
-// It follows the bins' numbers, but it isn't a bin, since no tester reports it.
-pub const inked_mark = 7
-
-// The digit that a map shows for one of its dies. A probe map has no ink.
-pub fn mark(dies: [Die], ink: read Ink?, at: Int) -> Int {
-  if ink is some(inked) and inked.reasons[at] is not none {
-    inked_mark
-  } else {
-    dies[at].bin.number
-  }
-}
-
 spec fn has_crack_within(dies: [Die], site: Site, reach: Int) -> Bool {
   any die in dies {
     die.bin is :crack

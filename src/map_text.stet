@@ -1,28 +1,28 @@
 // Writes a wafer map as text: a header of `name: value` lines, and then a character for each site.
-import ./bins { Bin }
+import ./charts { Chart }
 import ./geometry { short_text }
-import ./inking { Ink, inked_mark }
-import ./maps { Process, WaferMap }
+import ./maps { Process }
 
-pub fn render(process: Process, map: WaferMap, ink: read Ink? = none) -> Text uses nothing {
+pub fn render(process: Process, chart: Chart) -> Text uses nothing {
   geometry = process.geometry
   center_column = Int(geometry.last_column())
   center_row = Int(geometry.last_row())
   var rows = List.filled(geometry.rows(), List.filled(geometry.columns(), u8('.')))
-  for at, die in map.dies {
-    mark = inking.mark(map.dies, ink, at)
-    rows[center_row + die.site.row][center_column + die.site.column] = u8('0' + mark)
+  for at, die in chart.map.dies {
+    digit = chart.mark_at(at).digit()
+    rows[center_row + die.site.row][center_column + die.site.column] = u8('0' + digit)
   }
 
-  about_ink = if ink is some(inked) { " {inked_mark}=inked\nink: {inked.rules}" } else { "" }
+  legend = chart.marks().map(mark => "{mark.digit()}={mark.label()}").join(" ")
+  ink_line = if chart.ink is some(ink) { "\nink: {ink.rules}" } else { "" }
   var text = """
-    wafer: {map.number}
+    wafer: {chart.map.number}
     diameter_mm: {short_text(geometry.diameter)}
     die_mm: {geometry.die}
     edge_exclusion_mm: {short_text(geometry.edge_exclusion)}
     recipe: {process.recipe}
     seed: {process.seed}
-    bins: {Bin.all.map(bin => "{bin.number}={bin.name}").join(" ")}{about_ink}
+    bins: {legend}{ink_line}
     columns: {rows[0].size}
     rows: {rows.size}
     map:

@@ -6,8 +6,10 @@ import io
 import system
 import unix { FileInfo, Process }
 import ./answers_csv
+import ./charts { Chart }
 import ./lots { Lot }
 import ./map_text
+import ./maps
 import ./picture
 import ./summary_csv
 
@@ -61,6 +63,12 @@ fn check_fit(folder: Path, typed: Str) {
   if found.user != Process.user() { fail Unsaved.anothers }
 }
 
+fn add_chart(edit tree: file_trees.TreeWriter, prefix: Str, process: maps.Process, chart: Chart) {
+  name = "{prefix}-{chart.map.number.zero_pad(2)}"
+  tree.add_file("{name}.txt", add => add(map_text.render(process, chart)))
+  tree.add_file("{name}.svg", add => add(picture.render(process, chart)))
+}
+
 // The folder appears whole or not at all, and replaces nothing. Otherwise one run's maps could end
 // up beside another's answers.
 pub fn save(lot: Lot, folder: Path, typed: Str) {
@@ -73,17 +81,9 @@ pub fn save(lot: Lot, folder: Path, typed: Str) {
   }
 
   file_trees.save_tree_with(folder, options, tree => {
-    for map in lot.maps {
-      name = "wafer-{map.number.zero_pad(2)}"
-      tree.add_file("{name}.txt", add => add(map_text.render(lot.process, map)))
-      tree.add_file("{name}.svg", add => add(picture.render(lot.process, map)))
-    }
-
+    for map in lot.maps { add_chart(edit tree, "wafer", lot.process, Chart { map }) }
     for i, ink in lot.inks {
-      map = lot.maps[i]
-      name = "ink-{map.number.zero_pad(2)}"
-      tree.add_file("{name}.txt", add => add(map_text.render(lot.process, map, ink)))
-      tree.add_file("{name}.svg", add => add(picture.render(lot.process, map, ink)))
+      add_chart(edit tree, "ink", lot.process, Chart { map: lot.maps[i], ink })
     }
 
     tree.add_file("summary.csv", add => add(summary_csv.summary(lot.summary)))

@@ -1,22 +1,20 @@
 // Draws a wafer map as SVG.
 import markup
-import ./bins { Bin }
+import ./charts { Chart, Mark }
 import ./geometry { Geometry, Millimeters, short_text }
-import ./inking { Ink, inked_mark }
-import ./maps { Die, Process, WaferMap }
-import ./tallies { ZoneTallies }
+import ./maps { Process }
 
 // Passing dies are quiet, and the failures stay distinct to the color-blind.
-table color(bin: Bin) -> Str {
-  :pass    => "#bfe3cb"
-  :open    => "#0072b2"
-  :short   => "#56b4e9"
-  :leakage => "#e69f00"
-  :speed   => "#b5509c"
-  :crack   => "#7f1010"
+table color(mark: Mark) -> Str {
+  :probed(:pass)    => "#bfe3cb"
+  :probed(:open)    => "#0072b2"
+  :probed(:short)   => "#56b4e9"
+  :probed(:leakage) => "#e69f00"
+  :probed(:speed)   => "#b5509c"
+  :probed(:crack)   => "#7f1010"
+  :inked            => "#000000"
 }
 
-const ink_color = "#000000"
 const partial_color = "#e9ecef"
 const rim_color = "#aab2bb"
 
@@ -33,25 +31,25 @@ fn pixels(geometry: Geometry, length: Int) -> F64 {
   F64(2 * wafer_radius) * F64(length) / F64(geometry.diameter.units)
 }
 
-// Returns a path for each bin, and one for any ink, on a grid where a die is 1 by 1. Neighbors in a
-// row share a rectangle.
-fn bin_paths(dies: [Die], ink: read Ink?) -> List<Html> {
-  var outlines = List.filled(inked_mark, Text()), start = 0
+// Returns a path for each mark, on a grid where a die is 1 by 1. Neighbors in a row share a
+// rectangle.
+fn mark_paths(chart: Chart) -> List<Html> {
+  dies = chart.map.dies
+  marks = chart.marks()
+  var outlines = List.filled(marks.size, Text()), start = 0
   for end in 1..dies.size + 1 {
     first = dies[start].site
-    mark = inking.mark(dies, ink, start)
-    if end < dies.size and dies[end].site.row == first.row and inking.mark(dies, ink, end) == mark {
+    mark = chart.mark_at(start)
+    if end < dies.size and dies[end].site.row == first.row and chart.mark_at(end) == mark {
       continue
     }
 
-    outlines[mark - 1].add("M{first.column} {first.row}h{end - start}v1h-{end - start}z")
+    outlines[mark.position()].add("M{first.column} {first.row}h{end - start}v1h-{end - start}z")
     start = end
   }
 
-  var fills = Bin.all.map(bin => color(bin))
-  if ink is not none { fills.push(ink_color) }
-  List.filled_by(fills.size, at => """
-    <path id="bin-{at + 1}" fill="{fills[at]}" d="{outlines[at]}"/>
+  marks.map(mark => """
+    <path id="bin-{mark.digit()}" fill="{color(mark)}" d="{outlines[mark.position()]}"/>
 
     """)
 }
@@ -75,7 +73,7 @@ fn scribe_lines(width: F64, height: F64) -> Text {
   path
 }
 
-fn wafer(geometry: Geometry, dies: [Die], ink: read Ink? = none) -> Html {
+fn wafer(geometry: Geometry, chart: Chart) -> Html {
   width = pixels(geometry, geometry.die.width.units)
   height = pixels(geometry, geometry.die.height.units)
   usable = pixels(geometry, geometry.usable_radius()) / 2.0
@@ -84,7 +82,7 @@ fn wafer(geometry: Geometry, dies: [Die], ink: read Ink? = none) -> Html {
     <circle r="{wafer_radius}" fill="{rim_color}"/>
     <circle r="{usable.to_fixed(2)}" fill="{partial_color}"/>
     <g transform="scale({width} {height}) translate(-0.5 -0.5)" shape-rendering="crispEdges">
-    {bin_paths(dies, ink)}</g>
+    {mark_paths(chart)}</g>
     <g fill="none" stroke="#495057">
     <path d="{scribe_lines(width, height)}" stroke="#fff" stroke-opacity="0.7" stroke-width="0.8"/>
     <circle r="{(usable / 3.0).to_fixed(2)}" stroke-dasharray="2 5"/>
@@ -110,22 +108,16 @@ fn yield_text(passed: Int, total: Int) -> Text {
   "{tenths / 10}.{tenths % 10}%"
 }
 
-fn legend(process: Process, map: WaferMap, ink: read Ink?) -> Html {
+fn legend(process: Process, chart: Chart) -> Html {
   geometry = process.geometry
-  tally = ZoneTallies.of(map.dies)
-  inked = ink?.reasons.count(reason => reason is not none) else 0
-  passing = tally.count(none, :pass) - inked
-  after = if ink is not none { " after inking" } else { "" }
-  var rows: List<Html> = Bin.all.map(
-    bin => legend_row(
-      190 + 30 * Int(bin),
-      color(bin),
-      "{bin.number} {bin.name}",
-      (if bin is :pass { passing } else { tally.count(none, bin) }).with_commas(),
-    )
-  )
-  if ink is not none {
-    rows.push(legend_row(370, ink_color, "{inked_mark} inked", inked.with_commas()))
+  map = chart.map
+  counts = chart.counts()
+  passing = counts[Mark.probed(:pass).position()]
+  after = if chart.ink is not none { " after inking" } else { "" }
+  var rows = List<Html>()
+  for at, mark in chart.marks() {
+    label = "{mark.digit()} {mark.label()}"
+    rows.push(legend_row(190 + 30 * at, color(mark), label, counts[at].with_commas()))
   }
 
   """
@@ -144,15 +136,15 @@ fn legend(process: Process, map: WaferMap, ink: read Ink?) -> Html {
     """
 }
 
-pub fn render(process: Process, map: WaferMap, ink: read Ink? = none) -> Text uses nothing {
-  require not map.dies.is_empty()
+pub fn render(process: Process, chart: Chart) -> Text uses nothing {
+  require not chart.map.dies.is_empty()
 
   svg: Html = """
     <svg xmlns="http://www.w3.org/2000/svg" width="1080" height="800" viewBox="0 0 1080 800">
-    <title>Wafer {map.number}</title>
+    <title>Wafer {chart.map.number}</title>
     <rect width="1080" height="800" fill="#fff"/>
-    {wafer(process.geometry, map.dies, ink)}
-    {legend(process, map, ink)}
+    {wafer(process.geometry, chart)}
+    {legend(process, chart)}
     </svg>
 
     """
