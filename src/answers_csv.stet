@@ -8,7 +8,8 @@ import ./lots { Lot }
 pub fn cracks<E>(lot: Lot, add: fn([u8]) fails E) uses nothing {
   add("wafer,crack,column,row\n")
   sites = lot.process.geometry.sites()
-  for map in lot.maps {
+  for wafer in lot.wafers {
+    map = wafer.map
     var number = 0
     lot.process.each_crack(map.number, sites, trail => {
       number += 1
@@ -21,8 +22,9 @@ pub fn cracks<E>(lot: Lot, add: fn([u8]) fails E) uses nothing {
 
 pub fn ink<E>(lot: Lot, add: fn([u8]) fails E) uses nothing {
   add("wafer,column,row,zone,reason\n")
-  for i, wafer_ink in lot.inks {
-    map = lot.maps[i]
+  for wafer in lot.wafers {
+    map = wafer.map
+    wafer_ink = wafer.ink else continue
     for at, die in map.dies {
       reason = wafer_ink.reasons[at] else continue
       add("{map.number},{die.site.column},{die.site.row},{die.zone.name},{reason.name}\n")

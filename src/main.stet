@@ -136,8 +136,8 @@ fn Options.forge(self) -> Lot {
 }
 
 fn ink_line(lot: Lot) -> Text {
-  passing = lot.maps.sum(map => map.dies.count(die => die.bin is :pass))
-  inked = Reason.all.map(reason => lot.inks.sum(ink => ink.reasons.count(each => each == reason)))
+  passing = lot.wafers.sum(wafer => wafer.map.dies.count(die => die.bin is :pass))
+  inked = Reason.all.map(reason => lot.wafers.sum(wafer => wafer.inked_for(reason)))
   parts = Reason.all.map(reason => "{inked[Int(reason)].with_commas()} by {reason.name}")
   "Inked {inked.sum().with_commas()} of {passing.with_noun("passing die", "passing dies")}: {parts.join(", ")}."
 }
@@ -149,10 +149,10 @@ fn main() -> u8 {
     return io.report(1, "{tool}: can't save the lot: {e}")
   }
 
-  wafers = lot.maps.size.with_noun("wafer", "wafers")
-  dies = lot.maps[0].dies.size.with_noun("die", "dies")
+  wafers = lot.wafers.size.with_noun("wafer", "wafers")
+  dies = lot.wafers[0].map.dies.size.with_noun("die", "dies")
   wrong = lot.key.size.with_noun("wrong count", "wrong counts")
   Console.print("Saved {wafers} of {dies}, and a summary with {wrong}.")
-  if not lot.inks.is_empty() { Console.print(ink_line(lot)) }
+  if lot.is_inked() { Console.print(ink_line(lot)) }
   0
 }

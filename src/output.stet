@@ -81,16 +81,19 @@ pub fn save(lot: Lot, folder: Path, typed: Str) {
   }
 
   file_trees.save_tree_with(folder, options, tree => {
-    for map in lot.maps { add_chart(edit tree, "wafer", lot.process, Chart { map }) }
-    for i, ink in lot.inks {
-      add_chart(edit tree, "ink", lot.process, Chart { map: lot.maps[i], ink })
+    for wafer in lot.wafers {
+      add_chart(edit tree, "wafer", lot.process, Chart { map: wafer.map })
+    }
+
+    for wafer in lot.wafers {
+      ink = wafer.ink else continue
+      add_chart(edit tree, "ink", lot.process, Chart { map: wafer.map, ink })
     }
 
     tree.add_file("summary.csv", add => add(summary_csv.summary(lot.summary)))
     tree.add_file("key.csv", add => add(summary_csv.key(lot.key)))
-    is_inked = not lot.inks.is_empty()
-    if is_inked { tree.add_file("ink.csv", add => answers_csv.ink(lot, add)) }
-    if is_inked or lot.crack_bin is not :crack {
+    if lot.is_inked() { tree.add_file("ink.csv", add => answers_csv.ink(lot, add)) }
+    if lot.is_inked() or lot.crack_bin is not :crack {
       tree.add_file("cracks.csv", add => answers_csv.cracks(lot, add))
     }
   }) catch e {
