@@ -33,6 +33,7 @@
 - The printed line's passing dies are those on the probe maps, whatever the summary reports.
 
 ### Errors
+- Errors that fit each wafer aren't refused just because the lot has more wafers.
 - Without `--carry`, the totals above an error stay true.
 - An error that another cancels still reaches its totals, so a carried row can have its number.
 
